@@ -1,0 +1,23 @@
+fn covered(wedge: Wedge) -> List<Int> {
+  var bearings = List<Int>()
+  for bearing in 0..360 {
+    if wedge.covers(bearing) { bearings.push(bearing) }
+  }
+
+  bearings
+}
+
+test "a wedge covers both of its edges, and nothing beyond them" {
+  expect covered(Wedge { start: 90, width: 3 }) == [90, 91, 92, 93]
+}
+
+test "a wedge can sweep past straight ahead" {
+  wedge = Wedge { start: 358, width: 4 }
+  expect covered(wedge) == [0, 1, 2, 358, 359]
+  expect wedge.end() == 2
+}
+
+test "no width covers nothing, and a full turn covers everything" (start: Bearing) {
+  expect covered(Wedge { start, width: 0 }).is_empty()
+  expect covered(Wedge { start, width: 360 }).size == 360
+}
