@@ -1,0 +1,170 @@
+// Which tricks the room rules out, which of the rest wins, and what would change that.
+import ./guests { Guest }
+import ./scoring { Part, Ratings, Reweighting, Weights }
+import ./tricks { Trick }
+
+// All that a trick's column shows. The witnesses are the guests who would see its secret.
+pub data Entry { trick: Trick, parts: List<Part>, total: Int, witnesses: List<Guest> }
+
+// Each Size here is a position in the list of entries.
+pub type Verdict = no_winner | unopposed(winner: Size) | contested(winner: Size, runner_up: Size)
+
+// What one change of weight can do for the runner-up. With `passes_winner`, every change that takes
+// it past the winner leaves some third trick at least level with it.
+pub type Upset = wins(Reweighting) | passes_winner(Reweighting) | out_of_reach
+
+pub fn Entry.is_ruled_out(self) -> Bool { not @witnesses.is_empty() }
+
+pub fn can_see(guest: Guest, trick: Trick) -> Bool { trick.wedge.covers(guest.spot.bearing) }
+
+pub fn assess(trick: Trick, weights: Weights, audience: [Guest]) -> Entry {
+  claim result.trick == trick
+
+  // Neither ratings nor weights have any say in whether a trick is ruled out.
+  claim result.is_ruled_out() == any guest in audience { trick.wedge.covers(guest.spot.bearing) }
+  claim result.witnesses == audience.filter(guest => trick.wedge.covers(guest.spot.bearing))
+
+  claim result.parts == scoring.parts(trick.ratings, weights)
+  claim result.total == result.parts.sum(part => part.points)
+
+  Entry {
+    trick,
+    parts: scoring.parts(trick.ratings, weights),
+    total: scoring.total(trick.ratings, weights),
+    witnesses: audience.filter(guest => can_see(guest, trick)),
+  }
+}
+
+// The highest total among the entries that qualify. A tie goes to the earlier one.
+fn best(entries: [Entry], qualifies: pure fn(Size) -> Bool) -> Size? {
+  claim if result is some(found) { found < entries.size and qualifies(found) }
+  claim every at in 0..entries.size {
+    if qualifies(at) {
+      result is some(found) and (found == at or outranks(entries, found, at))
+    }
+  }
+
+  var leader: Size? = none
+  for at, entry in entries {
+    if not qualifies(at) { continue }
+    if leader is some(so_far) and entries[so_far].total >= entry.total { continue }
+    leader = at
+  }
+
+  leader
+}
+
+// The trick that would win if nobody could see anything.
+pub fn favorite(entries: [Entry]) -> Size? {
+  claim (result is none) == entries.is_empty()
+  claim if result is some(at) {
+    at < entries.size and every entry in entries { entry.total <= entries[at].total }
+  }
+
+  best(entries, _ => true)
+}
+
+spec fn is_safe(entries: [Entry], at: Int) -> Bool {
+  0 <= at < entries.size and not entries[at].is_ruled_out()
+}
+
+spec fn outranks(entries: [Entry], upper: Int, lower: Int) -> Bool {
+  lead = entries[upper].total - entries[lower].total
+  lead > 0 or (lead == 0 and upper < lower)
+}
+
+pub fn decide(entries: [Entry]) -> Verdict {
+  claim (result is :no_winner) == every entry in entries { entry.is_ruled_out() }
+  claim if result is :unopposed(winner) {
+    is_safe(entries, winner)
+      and every at in 0..entries.size { is_safe(entries, at) == (at == winner) }
+  }
+
+  claim if result is :contested(winner, runner_up) {
+    is_safe(entries, winner)
+      and is_safe(entries, runner_up)
+      and outranks(entries, winner, runner_up)
+      and every at in 0..entries.size {
+        at == winner
+          or at == runner_up
+          or not is_safe(entries, at)
+          or outranks(entries, runner_up, at)
+      }
+  }
+
+  winner = best(entries, at => not entries[at].is_ruled_out()) else return :no_winner
+  match best(entries, at => at != winner and not entries[at].is_ruled_out()) {
+    some(runner_up) => :contested(winner, runner_up)
+    none => :unopposed(winner)
+  }
+}
+
+pub fn Verdict.winner(self) -> Size? {
+  match self {
+    :no_winner => none
+    :unopposed(winner) | :contested(winner, _) => winner
+  }
+}
+
+spec fn would_pass(entry: Entry, other: Entry, weights: Weights) -> Bool {
+  scoring.total(entry.trick.ratings, weights) > scoring.total(other.trick.ratings, weights)
+}
+
+spec fn would_win(entries: [Entry], challenger: Size, weights: Weights) -> Bool {
+  every at in 0..entries.size {
+    at == challenger
+      or not is_safe(entries, at)
+      or would_pass(entries[challenger], entries[at], weights)
+  }
+}
+
+// A change that wins the night for the runner-up is preferred to a smaller one that doesn't.
+pub fn find_upset(entries: [Entry], winner: Size, runner_up: Size, weights: Weights) -> Upset {
+  require winner < entries.size and runner_up < entries.size
+
+  claim if result is :wins(change) { would_win(entries, runner_up, weights.after(change)) }
+  claim every other: Reweighting {
+    if would_win(entries, runner_up, weights.after(other)) {
+      result is :wins(change) and weights.notches_to(change) <= weights.notches_to(other)
+    }
+  }
+
+  claim if result is :passes_winner(change) {
+    would_pass(entries[runner_up], entries[winner], weights.after(change))
+  }
+
+  claim if result is :out_of_reach {
+    every other: Reweighting {
+      not would_pass(entries[runner_up], entries[winner], weights.after(other))
+    }
+  }
+
+  challenger = entries[runner_up].trick.ratings
+  if scoring.smallest_upset(challenger, rivals_of(entries, runner_up), weights) is some(change) {
+    return :wins(change)
+  }
+
+  match scoring.smallest_upset(challenger, [entries[winner].trick.ratings], weights) {
+    some(change) => :passes_winner(change)
+    none => :out_of_reach
+  }
+}
+
+fn rivals_of(entries: [Entry], challenger: Size) -> List<Ratings> {
+  claim every at in 0..entries.size {
+    if at != challenger and is_safe(entries, at) { result.has(entries[at].trick.ratings) }
+  }
+
+  claim every rival in result {
+    any at in 0..entries.size {
+      at != challenger and is_safe(entries, at) and rival == entries[at].trick.ratings
+    }
+  }
+
+  var rivals = List<Ratings>()
+  for at, entry in entries {
+    if at != challenger and not entry.is_ruled_out() { rivals.push(entry.trick.ratings) }
+  }
+
+  rivals
+}
