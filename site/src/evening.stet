@@ -1,0 +1,92 @@
+// All that the magician has set down about one party, and the steps by which he can change it.
+import ./angles { Wedge }
+import ./guests { Guest, Spot }
+import ./judging { Entry }
+import ./scoring { Reweighting, Weights }
+import ./tricks { Trick }
+
+// The plan has a ring and an ink for each trick, and floor for about this many names.
+pub const max_tricks = 8
+pub const max_guests = 20
+
+// Tricks and guests draw their ids from one counter.
+pub data Evening { tricks: List<Trick>, guests: List<Guest>, weights: Weights, next_id: Int }
+  where tricks.size <= max_tricks and guests.size <= max_guests
+
+pub type Step =
+  | reweigh(Reweighting)
+  | invite(name: Text, spot: Spot)
+  | move_guest(id: Int, spot: Spot)
+  | rename_guest(id: Int, name: Text)
+  | remove_guest(id: Int)
+  | add_trick(Trick)
+  | revise_trick(Trick)
+  | set_wedge(id: Int, wedge: Wedge)
+  | remove_trick(id: Int)
+
+// Another tab may have removed what a step names, or taken the last place. It then does nothing.
+pub fn Evening.apply(edit self, step: Step) {
+  // Nothing that's done to the weights or the guests touches a trick, or its ratings.
+  claim if step is :reweigh(_)
+      | :invite(_, _)
+      | :move_guest(_, _)
+      | :rename_guest(_, _)
+      | :remove_guest(_) {
+    @tricks == old @tricks
+  }
+
+  // Nor does adjusting a wedge alter any ratings.
+  claim if step is :set_wedge(_, _) {
+    @tricks.map(trick => trick.ratings) == (old @tricks).map(trick => trick.ratings)
+  }
+
+  match step {
+    :reweigh(change) => @weights = @weights.after(change)
+    :invite(name, spot) => {
+      if @guests.size == max_guests { return }
+      @guests.push(Guest { id: @next_id, name, spot })
+      @next_id += 1
+    }
+    :move_guest(id, spot) => if @find_guest(id) is some(at) { @guests[at].spot = spot }
+    :rename_guest(id, name) => if @find_guest(id) is some(at) { @guests[at].name = name }
+    :remove_guest(id) => @guests.retain(guest => guest.id != id)
+    :add_trick(trick) => {
+      if @tricks.size == max_tricks { return }
+      @tricks.push(Trick { ..trick, id: @next_id })
+      @next_id += 1
+    }
+    :revise_trick(trick) => if @find_trick(trick.id) is some(at) { @tricks[at] = trick }
+    :set_wedge(id, wedge) => if @find_trick(id) is some(at) { @tricks[at].wedge = wedge }
+    :remove_trick(id) => @tricks.retain(trick => trick.id != id)
+  }
+}
+
+pub fn Evening.find_guest(self, id: Int) -> Size? { @guests.find_where(guest => guest.id == id) }
+pub fn Evening.find_trick(self, id: Int) -> Size? { @tricks.find_where(trick => trick.id == id) }
+
+// Every trick has an entry, in the book's own order, whether or not it's ruled out.
+pub fn Evening.entries(self) -> List<Entry> {
+  claim result.size == @tricks.size
+  claim every at, entry in result { entry == judging.assess(@tricks[at], @weights, @guests) }
+
+  @tricks.map(trick => judging.assess(trick, @weights, @guests))
+}
+
+// The harm that the page exists to prevent is a week spent on a trick that someone will see
+// through.
+pub proof fn nobody_sees_through_the_winner(evening: Evening) {
+  claim if judging.decide(evening.entries()).winner() is some(at) {
+    every guest in evening.guests { not evening.tricks[at].wedge.covers(guest.spot.bearing) }
+  }
+}
+
+// Nor should he settle for less than a trick that nobody would have seen through.
+pub proof fn no_safe_trick_beats_the_winner(evening: Evening) {
+  claim every trick in evening.tricks {
+    if every guest in evening.guests { not trick.wedge.covers(guest.spot.bearing) } {
+      judging.decide(evening.entries()).winner() is some(at)
+        and scoring.total(evening.tricks[at].ratings, evening.weights)
+          >= scoring.total(trick.ratings, evening.weights)
+    }
+  }
+}

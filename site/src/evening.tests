@@ -1,0 +1,41 @@
+import ./example
+
+const behind_sofa = Spot { bearing: 90, distance: 270 }
+
+fn winner_of(evening: Evening) -> Size? { judging.decide(evening.entries()).winner() }
+
+test "the uncle knocks out the favorite from behind the sofa, until he goes home" {
+  var party = example.party()
+  expect winner_of(party) == 0
+  party.apply(:move_guest(6, behind_sofa))
+  expect winner_of(party) == 1
+  expect party.entries().map(entry => entry.total) == [72, 70, 65, 57, 63]
+  party.apply(:remove_guest(6))
+  expect winner_of(party) == 0
+}
+
+test "a step about someone who has gone does nothing" {
+  var party = example.party()
+  party.apply(:move_guest(99, behind_sofa))
+  party.apply(:rename_guest(99, "Nobody"))
+  party.apply(:set_wedge(99, Wedge { start: 0, width: 360 }))
+  party.apply(:revise_trick(Trick { ..party.tricks[0], id: 99 }))
+  expect party == example.party()
+}
+
+test "the room and the book fill up" {
+  var party = example.party()
+  for _ in 0..30 {
+    party.apply(:invite("Neighbor", behind_sofa))
+    party.apply(:add_trick(party.tricks[0]))
+  }
+
+  expect (party.guests.size, party.tricks.size) == (20, 8)
+}
+
+test "no two tricks or guests ever share an id" (steps: List<Step>) {
+  var party = example.party()
+  for step in steps { party.apply(step) }
+  ids = party.tricks.map(trick => trick.id) + party.guests.map(guest => guest.id)
+  expect Set.of(ids).size == ids.size
+}
