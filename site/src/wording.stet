@@ -1,0 +1,104 @@
+// The sentences in which the page explains itself.
+import ./angles { Bearing, Wedge }
+import ./judging { Entry }
+import ./scoring { Criterion, Rating, Reweighting, Weights }
+
+// The sentence under the winner, and the change that it names, if it names one.
+pub data Advice { sentence: Text, change: Reweighting? = none }
+
+pub fn rating_phrase(criterion: Criterion, rating: Rating) -> Text {
+  scale = match criterion {
+    :surprise => ["polite nods", "raised brows", "real puzzlement", "gasps", "shrieks"]
+    :reliability => ["a gamble", "shaky", "usually works", "seldom fails", "never fails"]
+    :reset => ["once a night", "ten minutes", "a minute or two", "a few seconds", "instant"]
+    :pocket => ["needs a case", "every pocket", "a bulge", "one pocket", "next to none"]
+  }
+
+  scale[rating - 1]
+}
+
+// As in "Ann, Bob and Cy".
+pub fn listed(names: [Text]) -> Text {
+  if names.size < 2 { return names.join("") }
+  last = names.size - 1
+  "{names[..last].join(", ")} and {names[last]}"
+}
+
+pub fn direction(bearing: Bearing) -> Text {
+  match bearing {
+    0 => "dead ahead"
+    1..=179 => "{bearing}° right"
+    180 => "dead behind"
+    else => "{360 - bearing}° left"
+  }
+}
+
+pub fn exposure(wedge: Wedge) -> Text {
+  match wedge.width {
+    0 => "Safe from every side."
+    360 => "Shows from every side."
+    else => "Shows from {direction(wedge.start)}, clockwise to {direction(wedge.end())}."
+  }
+}
+
+// Why a trick is ruled out.
+pub fn reason(entry: Entry) -> Text {
+  written = entry.trick.secret.strip_suffix(".") else entry.trick.secret
+  secret = if written.is_blank() { "how it is done" } else { written }
+  "{listed(entry.witnesses.map(guest => guest.name))} would see {secret}."
+}
+
+pub fn margin(winner: Entry, runner_up: Entry) -> Text {
+  lead = winner.total - runner_up.total
+  if lead == 0 {
+    return "Level with {runner_up.trick.name}, but earlier in the book."
+  }
+
+  "{lead.with_noun("point", "points")} clear of {runner_up.trick.name}."
+}
+
+pub fn advice(entries: [Entry], weights: Weights) -> Advice? {
+  match judging.decide(entries) {
+    :no_winner => none
+    :unopposed(_) => Advice {
+      sentence: "It is the only trick standing, so no weight can unseat it.",
+    }
+    :contested(winner, runner_up) => contest_advice(entries, winner, runner_up, weights)
+  }
+}
+
+fn contest_advice(entries: [Entry], winner: Size, runner_up: Size, weights: Weights) -> Advice {
+  name = entries[runner_up].trick.name
+  match judging.find_upset(entries, winner, runner_up, weights) {
+    :out_of_reach => Advice { sentence: "No single change of weight would put {name} ahead." }
+    :wins(change) => {
+      totals = totals_under(entries, weights.after(change))
+      outcome = "{name} goes ahead, {totals[runner_up]} to {totals[winner]}"
+      Advice { sentence: "{instruction(change, weights)}, and {outcome}.", change }
+    }
+    :passes_winner(change) => {
+      totals = totals_under(entries, weights.after(change))
+      outcome = "{name} passes it, {totals[runner_up]} to {totals[winner]}"
+      third = strongest_rival(entries, totals, runner_up)
+      snag = "{entries[third].trick.name} then has {totals[third]}"
+      Advice { sentence: "{instruction(change, weights)}, and {outcome}, though {snag}.", change }
+    }
+  }
+}
+
+fn instruction(change: Reweighting, weights: Weights) -> Text {
+  current = weights.get(change.criterion)
+  verb = if change.weight > current { "Raise" } else { "Lower" }
+  "{verb} {change.criterion.label} from {current} to {change.weight}"
+}
+
+fn totals_under(entries: [Entry], weights: Weights) -> List<Int> {
+  entries.map(entry => scoring.total(entry.trick.ratings, weights))
+}
+
+fn strongest_rival(entries: [Entry], totals: [Int], challenger: Size) -> Int {
+  rivals = List
+    .filled_by(entries.size, at => at)
+    .filter(at => at != challenger and not entries[at].is_ruled_out())
+  rivals.min_by(at => -totals[at]) else panic("the winner is always a rival")
+}

@@ -1,0 +1,53 @@
+import ./evening { Evening }
+import ./example
+import ./guests { Spot }
+import ./scoring { Ratings }
+
+// The example's first few tricks with other ratings, under even weights, in an empty room.
+fn advice_for(rows: [(Rating, Rating)]) -> Text? {
+  var party = example.party()
+  party.guests.clear()
+  party.tricks.truncate(rows.size)
+  party.weights = Weights { surprise: 5, reliability: 5, reset: 5, pocket: 5 }
+  for at, (surprise, reliability) in rows {
+    party.tricks[at].ratings = Ratings { surprise, reliability, reset: 3, pocket: 3 }
+  }
+
+  advice(party.entries(), party.weights)?.sentence
+}
+
+test "the advice names the change, and the totals that it would give" {
+  expect advice_for([(4, 3), (2, 4)])
+    == "Lower Surprise from 5 to 2, and The Restless Queen goes ahead, 54 to 53."
+}
+
+test "the advice owns up when a third trick would do as well" {
+  expect advice_for([(2, 4), (3, 3), (4, 2)])
+    == "Raise Surprise from 5 to 6, and The Restless Queen passes it, 63 to 62, "
+      + "though The Wedded Rings then has 64."
+}
+
+test "the advice says when no weight would help" {
+  expect advice_for([(4, 4), (3, 4)])
+    == "No single change of weight would put The Restless Queen ahead."
+  expect advice_for([(4, 4)]) == "It is the only trick standing, so no weight can unseat it."
+  expect advice_for([]) is none
+}
+
+test "a reason names everyone who would see, even if the secret was left blank" {
+  var party = example.party()
+  expect reason(party.entries()[2]) == "Little Ivy would see the gap in the key ring."
+  party.apply(:move_guest(6, Spot { bearing: 230, distance: 90 }))
+  party.apply(:move_guest(7, Spot { bearing: 285, distance: 90 }))
+  party.tricks[2].secret = ""
+  expect reason(party.entries()[2]) == "Uncle Ray, Grandma and Little Ivy would see how it is done."
+}
+
+test "a wedge is described from the magician's own left and right" {
+  expect exposure(Wedge { start: 115, width: 100 })
+    == "Shows from 115° right, clockwise to 145° left."
+  expect exposure(Wedge { start: 180, width: 180 })
+    == "Shows from dead behind, clockwise to dead ahead."
+  expect exposure(Wedge { start: 10, width: 0 }) == "Safe from every side."
+  expect exposure(Wedge { start: 10, width: 360 }) == "Shows from every side."
+}
