@@ -102,3 +102,7 @@ fn strongest_rival(entries: [Entry], totals: [Int], challenger: Size) -> Int {
     .filter(at => at != challenger and not entries[at].is_ruled_out())
   rivals.min_by(at => -totals[at]) else panic("the winner is always a rival")
 }
+
+pub fn numeral(position: Size) -> Text {
+  ["I", "II", "III", "IV", "V", "VI", "VII", "VIII"][position]
+}

@@ -1,4 +1,3 @@
-import ./evening { Evening }
 import ./example
 import ./guests { Spot }
 import ./scoring { Ratings }

@@ -1,0 +1,33 @@
+main {
+  display: grid;
+  grid-template-columns: minmax(0, 1fr);
+  gap: 1rem;
+  max-width: 86rem;
+  margin: 0 auto;
+  padding: 1rem clamp(0.9rem, 2.5vw, 2.5rem) 3rem;
+}
+
+header {
+  padding-bottom: 0.6rem;
+  border-bottom: 4px double var(--black);
+  text-align: center;
+}
+
+h1 {
+  font-size: clamp(1.7rem, 4vw, 2.6rem);
+  font-variant: small-caps;
+  font-weight: 500;
+  letter-spacing: 0.06em;
+  line-height: 1.05;
+}
+
+hgroup p {
+  color: var(--red);
+  font-style: italic;
+}
+
+.desk {
+  display: grid;
+  grid-template-columns: minmax(0, 1fr) minmax(0, 2.1fr) minmax(0, 1.1fr);
+  gap: 1.25rem 2rem;
+}

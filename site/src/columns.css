@@ -1,0 +1,162 @@
+.book {
+  display: grid;
+  gap: 0.75rem;
+}
+
+.entries {
+  display: grid;
+  grid-template-columns: repeat(auto-fit, minmax(12rem, 1fr));
+  row-gap: 1.5rem;
+  outline: none;
+}
+
+/* The columns share their rows, so that the sums line up however long a name or a reason is. */
+.entry {
+  display: grid;
+  grid-row: span 5;
+  grid-template: subgrid / minmax(0, 1fr);
+  row-gap: 0.5rem;
+  padding: 0.9rem 1.1rem;
+  overflow-wrap: anywhere;
+  text-align: center;
+  transition: background-color 0.25s;
+
+  & + & { border-left: 1px solid var(--hairline) }
+}
+
+.numeral { color: var(--ink) }
+
+h3 {
+  font-size: 1.2rem;
+  font-weight: 600;
+  line-height: 1.15;
+}
+
+.standing {
+  display: inline-block;
+  padding: 0.15rem 0.6rem;
+  border: 3px double transparent;
+  color: var(--faded);
+}
+
+.is-winner {
+  background: var(--paper-light);
+  outline: 3px double var(--black);
+  outline-offset: -2px;
+
+  .standing {
+    padding-inline: 1.1rem;
+    background: var(--black);
+    color: var(--paper-light);
+    clip-path: polygon(0 0, 100% 0, 95% 50%, 100% 100%, 0 100%, 5% 50%);
+  }
+}
+
+.is-runner_up .standing {
+  border-block-color: var(--black);
+  color: var(--black);
+}
+
+.is-ruled_out {
+  background: #9a24180d;
+
+  h3 { text-decoration: line-through 1.5px var(--red) }
+  .sum { --ink: var(--faded); color: var(--faded) }
+
+  .standing {
+    border-color: var(--red);
+    color: var(--red);
+    rotate: -4deg;
+  }
+}
+
+.reason {
+  margin-top: 0.4rem;
+  color: var(--red);
+  font-size: 0.95rem;
+  line-height: 1.2;
+}
+
+.total {
+  font-size: 2.4rem;
+  font-weight: 500;
+  line-height: 1;
+}
+
+.bar {
+  display: flex;
+  height: 0.8rem;
+  margin: 0.3rem 0 0.4rem;
+  border: 1px solid;
+  color: var(--ink);
+  print-color-adjust: exact;
+
+  i { border-right: 1px solid }
+}
+
+ul {
+  margin: 0;
+  padding: 0;
+}
+
+li {
+  display: grid;
+  grid-template-columns: 1fr auto;
+  margin: 0;
+  padding: 0.25rem 0;
+  border-bottom: 1px dotted var(--hairline);
+  font-size: 0.92rem;
+  line-height: 1.25;
+  text-align: left;
+}
+
+.working { font-variant-numeric: lining-nums tabular-nums }
+
+.points {
+  display: inline-block;
+  min-width: 2ch;
+  text-align: right;
+}
+
+.rating { grid-column: 1 / -1 }
+
+.stars {
+  color: var(--ink);
+  font-size: 0.75rem;
+}
+
+.effect {
+  font-size: 0.95rem;
+  text-align: left;
+
+  &::first-letter {
+    initial-letter: 2;
+    margin-right: 0.3em;
+    color: var(--ink);
+  }
+}
+
+.exposure { text-align: left }
+
+@media (prefers-reduced-motion: no-preference) {
+  .bar i { transition: width 0.2s }
+  .is-ruled_out .standing { animation: stamp 0.2s ease-in }
+}
+
+@keyframes stamp {
+  from { scale: 1.8; opacity: 0 }
+}
+
+/* On a phone they stay side by side, and are leafed through. */
+@media screen and (width < 44rem) {
+  .entries {
+    grid-auto-columns: 15rem;
+    grid-auto-flow: column;
+    grid-template-columns: none;
+    padding-block: 2px;
+    overflow-x: auto;
+    scroll-snap-type: x proximity;
+  }
+
+  .entry { scroll-snap-align: start }
+}

@@ -1,0 +1,80 @@
+// The candidates, side by side like the entries of a conjuring manual.
+import ./judging { Entry, Verdict }
+import ./party
+import ./scoring { Part }
+import ./wording
+
+table Standing | label: Str {
+  winner       | "Tonight’s trick"
+  runner_up    | "Runner-up"
+  safe         | "In the running"
+  ruled_out    | "Ruled out"
+}
+
+fn standing_of(entry: Entry, position: Size, verdict: Verdict) -> Standing {
+  if entry.is_ruled_out() { return :ruled_out }
+  if verdict.winner() == position { return :winner }
+  if verdict is :contested(_, second) and second == position { :runner_up } else { :safe }
+}
+
+pub view Columns() {
+  <section class="book" aria-labelledby="book-title">
+    <h2 id="book-title" class="caps ruled">"The candidates"</h2>
+    <div class="entries" tabindex="-1">
+      for position, entry in party.entries key entry.trick.id {
+        <Column entry={entry} position={position}/>
+      }
+    </div>
+  </section>
+}
+
+view Column(entry: Entry, position: Size) {
+  live standing = standing_of(entry, position, party.verdict)
+
+  <article class="entry ink-{position} is-{@standing.name}" aria-label={entry.trick.name}>
+    <header>
+      <p class="caps numeral">"No. {wording.numeral(position)}"</p>
+      <h3>{entry.trick.name}</h3>
+    </header>
+    <div class="judgment">
+      <p class="caps standing">{@standing.label}</p>
+      if entry.is_ruled_out() { <p class="reason">{wording.reason(entry)}</p> }
+    </div>
+    <Sum total={entry.total} parts={entry.parts}/>
+    <p class="effect">{entry.trick.effect}</p>
+    <p class="aside exposure">{wording.exposure(entry.trick.wedge)}</p>
+  </article>
+}
+
+view Sum(total: Int, parts: [Part]) {
+  live perfect = parts.sum(part => part.weight * scoring.max_rating)
+
+  <div class="sum">
+    <p><b class="total">"{total}"</b><span class="aside">" of {@perfect}"</span></p>
+    <div class="bar" aria-hidden="true">
+      for part in parts {
+        if part.points == 0 { continue }
+        share = 100.0 * F64(part.points) / F64(@perfect)
+        <i class="shade-{part.criterion.name}" style.width="{share.round_to(1)}%"></i>
+      }
+    </div>
+    <ul aria-label="Each rating times its weight">
+      for part in parts { <PartLine part={part}/> }
+    </ul>
+  </div>
+}
+
+view PartLine(part: Part) {
+  <li>
+    <span><i class="swatch shade-{part.criterion.name}"></i>{part.criterion.label}</span>
+    <span class="working">
+      "{part.rating} × {part.weight} = "<b class="points">"{part.points}"</b>
+    </span>
+    <span class="rating">
+      <span class="stars" aria-hidden="true">
+        "{"★".repeat(part.rating)}{"☆".repeat(scoring.max_rating - part.rating)}"
+      </span>
+      <span class="aside">" {wording.rating_phrase(part.criterion, part.rating)}"</span>
+    </span>
+  </li>
+}

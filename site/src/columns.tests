@@ -1,0 +1,41 @@
+import test_tabs { css, open_tab }
+import ./reading { ratings, reasons, standings, totals }
+
+with test_tabs
+
+test "each column shows its total, with the weighted parts beneath it" {
+  tab = open_tab("/")
+  expect totals(tab) == ["72", "70", "65", "57", "63"]
+  expect tab.texts(css(".entry.ink-0 .sum > p")) == ["72 of 90"]
+  expect tab.texts(css(".entry.ink-0 li")) == [
+    "Surprise 4 × 8 = 32 ★★★★☆ gasps",
+    "Reliability 3 × 5 = 15 ★★★☆☆ usually works",
+    "Reset time 5 × 2 = 10 ★★★★★ instant",
+    "Pocket space 5 × 3 = 15 ★★★★★ next to none",
+  ]
+  bar = tab.attribute(css(".entry.ink-0 .bar .shade-surprise"), "style") else ""
+  expect bar.contains("35.6%")
+}
+
+test "a trick that's ruled out stays on the page with its reason" {
+  tab = open_tab("/")
+  expect standings(tab)
+    == ["Tonight’s trick", "Runner-up", "Ruled out", "In the running", "In the running"]
+  expect reasons(tab) == ["Little Ivy would see the gap in the key ring."]
+}
+
+test "sliding the weights changes the totals and the order, and no rating" {
+  tab = open_tab("/")
+  before = ratings(tab)
+  tab.type("Weight of Surprise", "1")
+  tab.type("Weight of Reliability", "10")
+  tab.type("Weight of Reset time", "3")
+  tab.type("Weight of Pocket space", "0")
+  expect tab.texts(css(".weight")) == ["× 1", "× 10", "× 3", "× 0"]
+  expect totals(tab) == ["49", "53", "59", "31", "56"]
+
+  // The rings now have the best total, and are still out.
+  expect standings(tab)
+    == ["In the running", "Runner-up", "Ruled out", "In the running", "Tonight’s trick"]
+  expect before.size == 20 and ratings(tab) == before
+}

@@ -1,0 +1,7 @@
+// Reads back what the page shows, for the page tests.
+import test_tabs { BrowserTab, css }
+
+pub fn totals(tab: BrowserTab) -> List<Text> { tab.texts(css(".entry .total")) }
+pub fn standings(tab: BrowserTab) -> List<Text> { tab.texts(css(".entry .standing")) }
+pub fn reasons(tab: BrowserTab) -> List<Text> { tab.texts(css(".entry .reason")) }
+pub fn ratings(tab: BrowserTab) -> List<Text> { tab.texts(css(".entry .rating")) }

@@ -1,0 +1,32 @@
+// The weights, by which he says what matters on this occasion.
+import ./party
+import ./scoring { Criterion, Reweighting }
+
+table question(criterion: Criterion) -> Str {
+  :surprise    => "Must it astonish?"
+  :reliability => "Must it work with shaking hands?"
+  :reset       => "Will they cry “Again!”?"
+  :pocket      => "Will you carry it through dinner?"
+}
+
+pub view Sliders() {
+  <section class="weights" aria-labelledby="weights-title">
+    <h2 id="weights-title" class="caps ruled">"What matters tonight"</h2>
+    for criterion in Criterion.all {
+      weight = party.current.weights.get(criterion)
+      <label>
+        <span class="name"><i class="swatch shade-{criterion.name}"></i>{criterion.label}</span>
+        <b class="weight">"× {weight}"</b>
+        <input
+          type="range"
+          aria-label="Weight of {criterion.label}"
+          min="0"
+          max={scoring.max_weight}
+          value={weight}
+          on.input={party.make(:reweigh(Reweighting { criterion, weight: value }))}
+        />
+        <span class="aside">{question(criterion)}</span>
+      </label>
+    }
+  </section>
+}
