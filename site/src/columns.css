@@ -13,7 +13,7 @@
 /* The columns share their rows, so that the sums line up however long a name or a reason is. */
 .entry {
   display: grid;
-  grid-row: span 5;
+  grid-row: span 6;
   grid-template: subgrid / minmax(0, 1fr);
   row-gap: 0.5rem;
   padding: 0.9rem 1.1rem;
@@ -61,6 +61,7 @@ h3 {
   background: #9a24180d;
 
   h3 { text-decoration: line-through 1.5px var(--red) }
+  :global(.engraving) { --ink: var(--faded); opacity: 0.55 }
   .sum { --ink: var(--faded); color: var(--faded) }
 
   .standing {

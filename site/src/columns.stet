@@ -1,4 +1,5 @@
 // The candidates, side by side like the entries of a conjuring manual.
+import ./engravings { Engraving }
 import ./judging { Entry, Verdict }
 import ./party
 import ./scoring { Part }
@@ -40,6 +41,7 @@ view Column(entry: Entry, position: Size) {
       <p class="caps standing">{@standing.label}</p>
       if entry.is_ruled_out() { <p class="reason">{wording.reason(entry)}</p> }
     </div>
+    <Engraving figure={entry.trick.figure}/>
     <Sum total={entry.total} parts={entry.parts}/>
     <p class="effect">{entry.trick.effect}</p>
     <p class="aside exposure">{wording.exposure(entry.trick.wedge)}</p>

@@ -39,3 +39,10 @@ test "sliding the weights changes the totals and the order, and no rating" {
     == ["In the running", "Runner-up", "Ruled out", "In the running", "Tonight’s trick"]
   expect before.size == 20 and ratings(tab) == before
 }
+
+test "each column has its own trick's engraving" {
+  tab = open_tab("/")
+  for position, figure in ["coin", "cards", "rings", "cups", "envelope"] {
+    expect tab.attribute(css(".entry.ink-{position} .engraving"), "data-figure") == figure
+  }
+}
