@@ -2,6 +2,7 @@ main {
   display: grid;
   grid-template-columns: minmax(0, 1fr);
   gap: 1rem;
+  background: none;
   max-width: 86rem;
   margin: 0 auto;
   padding: 1rem clamp(0.9rem, 2.5vw, 2.5rem) 3rem;

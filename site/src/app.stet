@@ -1,5 +1,6 @@
 import ./columns { Columns }
 import ./sliders { Sliders }
+import ./verdict { Verdict }
 
 view Page() {
   <main class="light">
@@ -11,6 +12,7 @@ view Page() {
     </header>
     <div class="desk">
       <Sliders/>
+      <Verdict/>
     </div>
     <Columns/>
   </main>

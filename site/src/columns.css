@@ -71,9 +71,11 @@ h3 {
   }
 }
 
-.reason {
+.reason { color: var(--red) }
+
+.reason, .gap {
+  min-height: 2lh;
   margin-top: 0.4rem;
-  color: var(--red);
   font-size: 0.95rem;
   line-height: 1.2;
 }

@@ -39,7 +39,13 @@ view Column(entry: Entry, position: Size) {
     </header>
     <div class="judgment">
       <p class="caps standing">{@standing.label}</p>
-      if entry.is_ruled_out() { <p class="reason">{wording.reason(entry)}</p> }
+      if entry.is_ruled_out() {
+        <p class="reason">{wording.reason(entry)}</p>
+      } else if @standing == :winner {
+        <p class="aside gap">"The best that nobody can see through."</p>
+      } else if party.verdict.winner() is some(winner) {
+        <p class="aside gap">{wording.deficit(entry, party.entries[winner])}</p>
+      }
     </div>
     <Engraving figure={entry.trick.figure}/>
     <Sum total={entry.total} parts={entry.parts}/>

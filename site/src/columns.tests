@@ -46,3 +46,9 @@ test "each column has its own trick's engraving" {
     expect tab.attribute(css(".entry.ink-{position} .engraving"), "data-figure") == figure
   }
 }
+
+test "each safe trick says how far it is behind the winner" {
+  tab = open_tab("/")
+  expect tab.texts(css(".gap"))[1..]
+    == ["2 points behind.", "15 points behind.", "9 points behind."]
+}

@@ -7,5 +7,6 @@ pub var current = example.party()
 
 pub live entries = @current.entries()
 pub live verdict = judging.decide(@entries)
+pub live favorite = judging.favorite(@entries)
 
 pub fn make(step: Step) { @current.apply(step) }

@@ -5,3 +5,4 @@ pub fn totals(tab: BrowserTab) -> List<Text> { tab.texts(css(".entry .total")) }
 pub fn standings(tab: BrowserTab) -> List<Text> { tab.texts(css(".entry .standing")) }
 pub fn reasons(tab: BrowserTab) -> List<Text> { tab.texts(css(".entry .reason")) }
 pub fn ratings(tab: BrowserTab) -> List<Text> { tab.texts(css(".entry .rating")) }
+pub fn winner(tab: BrowserTab) -> Text { tab.texts(css(".verdict .winner")).join("|") }

@@ -12,4 +12,4 @@ label {
 }
 
 input, .aside { grid-column: 1 / -1 }
-.name, .weight { font-size: 1.1rem }
+.name, .weight { grid-column: auto; font-size: 1.1rem }

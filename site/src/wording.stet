@@ -57,6 +57,11 @@ pub fn margin(winner: Entry, runner_up: Entry) -> Text {
   "{lead.with_noun("point", "points")} clear of {runner_up.trick.name}."
 }
 
+pub fn deficit(entry: Entry, winner: Entry) -> Text {
+  gap = winner.total - entry.total
+  if gap == 0 { "Level on points." } else { "{gap.with_noun("point", "points")} behind." }
+}
+
 pub fn advice(entries: [Entry], weights: Weights) -> Advice? {
   match judging.decide(entries) {
     :no_winner => none
