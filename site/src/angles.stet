@@ -13,6 +13,7 @@ pub fn turned(bearing: Bearing, degrees: Int) -> Bearing {
   (bearing + degrees.floor_mod(360)) % 360
 }
 
+pub fn Wedge.middle(self) -> Bearing { turned(@start, @width / 2) }
 pub fn Wedge.end(self) -> Bearing { turned(@start, @width) }
 
 // Both edges count as inside, since a glimpse is enough to spoil a trick.

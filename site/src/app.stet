@@ -1,4 +1,5 @@
 import ./columns { Columns }
+import ./room { Room }
 import ./sliders { Sliders }
 import ./verdict { Verdict }
 
@@ -12,6 +13,7 @@ view Page() {
     </header>
     <div class="desk">
       <Sliders/>
+      <Room/>
       <Verdict/>
     </div>
     <Columns/>

@@ -1,0 +1,48 @@
+// Turns bearings into points on the plan, and back. The plan is in centimeters, with the magician
+// at its origin and facing up the page, so that his left is the reader's left.
+import ./angles { Bearing }
+import ./guests { Spot }
+
+pub data Point { x: F64, y: F64 }
+
+// How far a rectangle reaches from the magician.
+pub data Bounds { ahead: F64, aside: F64, behind: F64 }
+
+pub const sheet = Bounds { ahead: 255.0, aside: 335.0, behind: 150.0 }
+pub const walls = Bounds { ahead: 240.0, aside: 320.0, behind: 135.0 }
+
+// Guests keep far enough from the walls to leave room for their names.
+const standing_room = Bounds { ahead: 212.0, aside: 285.0, behind: 98.0 }
+
+pub fn Point.rounded(self) -> Point { Point { x: @x.round_to(1), y: @y.round_to(1) } }
+
+pub fn Bounds.width(self) -> F64 { 2.0 * @aside }
+pub fn Bounds.height(self) -> F64 { @ahead + @behind }
+
+// The distance to the rectangle's edge along a bearing.
+fn Bounds.reach(self, bearing: Bearing) -> F64 {
+  step = along(bearing, 1.0)
+  depth = if step.y < 0.0 { @ahead } else { @behind }
+  1.0 / max(step.x.abs() / @aside, step.y.abs() / depth)
+}
+
+pub fn along(bearing: Bearing, distance: F64) -> Point {
+  angle = F64(bearing).to_radians()
+  Point { x: distance * angle.sin(), y: -distance * angle.cos() }
+}
+
+pub fn on_wall(bearing: Bearing) -> Point { along(bearing, walls.reach(bearing)) }
+
+pub fn point_of(spot: Spot) -> Point { along(spot.bearing, F64(spot.distance)) }
+
+pub fn bearing_of(point: Point) -> Bearing {
+  angles.turned(0, point.x.atan2(-point.y).to_degrees().round().to_int_clamped(-180, 180))
+}
+
+// The walls can shorten the distance but never change the bearing, which is all that's judged.
+pub fn indoors(bearing: Bearing, distance: F64) -> Spot {
+  allowed = min(distance, standing_room.reach(bearing)).round()
+  Spot { bearing, distance: allowed.to_int_clamped(guests.min_distance, guests.max_distance) }
+}
+
+pub fn spot_at(point: Point) -> Spot { indoors(bearing_of(point), point.x.hypot(point.y)) }

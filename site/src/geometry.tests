@@ -1,0 +1,22 @@
+test "ahead is up the page, and his right is the reader's right" {
+  expect spot_at(Point { x: 0.0, y: -100.0 }) == Spot { bearing: 0, distance: 100 }
+  expect spot_at(Point { x: 100.0, y: 0.0 }) == Spot { bearing: 90, distance: 100 }
+  expect spot_at(Point { x: -60.0, y: 60.0 }) == Spot { bearing: 225, distance: 85 }
+}
+
+test "nobody can stand in a wall, or on the magician" {
+  expect spot_at(Point { x: 900.0, y: 0.0 }) == Spot { bearing: 90, distance: 285 }
+  expect spot_at(Point { x: 0.0, y: 900.0 }) == Spot { bearing: 180, distance: 98 }
+  expect spot_at(Point { x: 0.0, y: 0.0 }).distance == 50
+}
+
+test "a guest is drawn indoors, at the very bearing that's judged" {
+  for bearing in 0..360 {
+    for distance in [0.0, 90.0, 1000.0] {
+      spot = indoors(bearing, distance)
+      point = point_of(spot)
+      expect spot_at(point) == spot and spot.bearing == bearing
+      expect point.x.abs() < walls.aside and -walls.ahead < point.y < walls.behind
+    }
+  }
+}

@@ -1,0 +1,38 @@
+.room {
+  display: grid;
+  grid-template-columns: minmax(0, 1fr);
+  align-content: start;
+  gap: 0.25rem;
+}
+
+.plan { width: 100%; user-select: none }
+
+.sightline { stroke: var(--red); stroke-width: 2; stroke-dasharray: 0.1 5; stroke-linecap: round }
+
+.guest {
+  stroke: var(--black);
+  stroke-width: 1.2;
+  stroke-linejoin: round;
+
+  text {
+    fill: var(--black);
+    stroke: var(--paper-light);
+    stroke-width: 4;
+    paint-order: stroke;
+    font-size: 14px;
+    font-weight: 600;
+    text-anchor: middle;
+  }
+}
+
+.shoulders { fill: var(--hairline) }
+.head { fill: var(--paper-light) }
+.hair { fill: var(--black) }
+
+.witness {
+  .shoulders, text { fill: var(--red) }
+}
+
+@media (width < 34rem) {
+  .body { scale: 1.45 }
+}

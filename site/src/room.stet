@@ -1,0 +1,55 @@
+// The plan of the room, with every trick's wedge and every guest.
+import ./geometry
+import ./guests { Guest }
+import ./judging
+import ./party
+import ./scenery { Plan }
+import ./wedges { CastWedge, Ring }
+import ./wording
+
+pub view Room() {
+  <section class="room" aria-labelledby="room-title">
+    <h2 id="room-title" class="caps ruled">"Where they will stand"</h2>
+    <Plan class="plan" role="group" aria-label="Plan of the room">
+      view wedges() {
+        for position, trick in party.current.tricks {
+          <CastWedge
+            wedge={trick.wedge}
+            position={position}
+            is_studied={party.favorite == position}
+          />
+        }
+        for position, trick in party.current.tricks {
+          <Ring wedge={trick.wedge} position={position}/>
+        }
+      }
+      for guest in party.current.guests { <Token guest={guest}/> }
+    </Plan>
+  </section>
+}
+
+view Token(guest: Guest) {
+  live point = geometry.point_of(guest.spot).rounded()
+  live is_witness = party.current.tricks.any(trick => judging.can_see(guest, trick))
+
+  if @is_witness {
+    hands = geometry.along(guest.spot.bearing, 22.0)
+    <line class="sightline" x1={@point.x} y1={@point.y} x2={hands.x} y2={hands.y}/>
+  }
+  <g
+    class="guest"
+    class.witness={@is_witness}
+    transform="translate({@point.x} {@point.y})"
+    aria-label={guest.name}
+  >
+    <g class="body">
+      // Seen from above, with shoulders square to the magician and nose toward him.
+      <g transform="rotate({guest.spot.bearing})">
+        <rect class="shoulders" x="-18" y="-9" width="36" height="16" rx="8"/>
+        <path class="head" d="M-3 9.5 a9 9 0 1 1 6 0 l-3 5 z"/>
+        <path class="hair" d="M-8.8 3 a9 9 0 1 1 17.6 0 q-6 -1 -8 -4 q-3 3 -9.6 4"/>
+      </g>
+      <text y="31">{guest.name}</text>
+    </g>
+  </g>
+}
