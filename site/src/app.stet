@@ -1,10 +1,11 @@
 import ./columns { Columns }
+import ./dragging
 import ./room { Room }
 import ./sliders { Sliders }
 import ./verdict { Verdict }
 
 view Page() {
-  <main class="light">
+  <main class="light" on.keydown.escape={dragging.cancel()}>
     <header>
       <hgroup>
         <h1>"Which Trick Tonight"</h1>

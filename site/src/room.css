@@ -5,11 +5,14 @@
   gap: 0.25rem;
 }
 
-.plan { width: 100%; user-select: none }
+.plan { width: 100%; user-select: none; touch-action: none }
+.caption { text-align: center }
 
 .sightline { stroke: var(--red); stroke-width: 2; stroke-dasharray: 0.1 5; stroke-linecap: round }
 
 .guest {
+  cursor: grab;
+  outline: none;
   stroke: var(--black);
   stroke-width: 1.2;
   stroke-linejoin: round;
@@ -24,6 +27,10 @@
     text-anchor: middle;
   }
 }
+
+.reach { fill: transparent; stroke: none }
+:hover > .body > .reach { fill: #2b21181a }
+:focus-visible > .body > .reach { stroke: var(--black); stroke-width: 2 }
 
 .shoulders { fill: var(--hairline) }
 .head { fill: var(--paper-light) }

@@ -1,4 +1,5 @@
 // The plan of the room, with every trick's wedge and every guest.
+import ./dragging
 import ./geometry
 import ./guests { Guest }
 import ./judging
@@ -10,7 +11,15 @@ import ./wording
 pub view Room() {
   <section class="room" aria-labelledby="room-title">
     <h2 id="room-title" class="caps ruled">"Where they will stand"</h2>
-    <Plan class="plan" role="group" aria-label="Plan of the room">
+    <Plan
+      class="plan"
+      role="group"
+      aria-label="Plan of the room"
+      on.pointerdown={dragging.press(event)}
+      on.pointermove={dragging.follow(event)}
+      on.pointerup={dragging.release(event)}
+      on.pointercancel={dragging.cancel()}
+    >
       view wedges() {
         for position, trick in party.current.tricks {
           <CastWedge
@@ -25,6 +34,7 @@ pub view Room() {
       }
       for guest in party.current.guests { <Token guest={guest}/> }
     </Plan>
+    <p class="aside caption">"Drag the guests about. Anyone in a trick’s wedge sees its secret."</p>
   </section>
 }
 
@@ -40,9 +50,17 @@ view Token(guest: Guest) {
     class="guest"
     class.witness={@is_witness}
     transform="translate({@point.x} {@point.y})"
+    tabindex="0"
+    role="slider"
     aria-label={guest.name}
+    aria-valuemax="359"
+    aria-valuenow={guest.spot.bearing}
+    aria-valuetext={wording.whereabouts(guest.spot)}
+    on.pointerdown={dragging.grab(:guest(guest.id), @point, event)}
+    on.keydown={dragging.walk(guest, event)}
   >
     <g class="body">
+      <circle class="reach" r="24"/>
       // Seen from above, with shoulders square to the magician and nose toward him.
       <g transform="rotate({guest.spot.bearing})">
         <rect class="shoulders" x="-18" y="-9" width="36" height="16" rx="8"/>

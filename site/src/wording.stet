@@ -1,5 +1,6 @@
 // The sentences in which the page explains itself.
 import ./angles { Bearing, Wedge }
+import ./guests { Spot }
 import ./judging { Entry }
 import ./scoring { Criterion, Rating, Reweighting, Weights }
 
@@ -31,6 +32,10 @@ pub fn direction(bearing: Bearing) -> Text {
     180 => "dead behind"
     else => "{360 - bearing}° left"
   }
+}
+
+pub fn whereabouts(spot: Spot) -> Text {
+  "{direction(spot.bearing)}, {(F64(spot.distance) / 100.0).to_fixed(1)} m away"
 }
 
 pub fn exposure(wedge: Wedge) -> Text {
