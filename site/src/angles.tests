@@ -21,3 +21,11 @@ test "no width covers nothing, and a full turn covers everything" (start: Bearin
   expect covered(Wedge { start, width: 0 }).is_empty()
   expect covered(Wedge { start, width: 360 }).size == 360
 }
+
+test "an edge swings past straight ahead, but stops at the other edge" {
+  wedge = Wedge { start: 10, width: 30 }
+  expect wedge.with_edge_at(:start, 350) == Wedge { start: 350, width: 50 }
+  expect wedge.with_edge_at(:start, 60) == Wedge { start: 39, width: 1 }
+  expect wedge.with_edge_at(:end, 350) == Wedge { start: 10, width: 1 }
+  expect Wedge { start: 10, width: 350 }.with_edge_at(:end, 30) == Wedge { start: 10, width: 360 }
+}

@@ -1,3 +1,4 @@
+import widgets/tooltips
 import ./columns { Columns }
 import ./dragging
 import ./room { Room }
@@ -18,5 +19,6 @@ view Page() {
       <Verdict/>
     </div>
     <Columns/>
+    <tooltips.Tooltips/>
   </main>
 }

@@ -1,10 +1,11 @@
 // Moving things about the plan, by the pointer or by the arrow keys.
-import ./angles
+import ./angles { Edge }
 import ./geometry { Point, sheet }
 import ./guests { Guest }
 import ./party
+import ./tricks { Trick }
 
-pub type Piece = guest(id: Int)
+pub type Piece = guest(id: Int) | edge(trick_id: Int, which: Edge)
 
 // A piece follows the pointer from wherever it was taken hold of, so a press never makes it jump.
 data Grip { pointer: Int, piece: Piece, origin: Point, pressed_at: Point? = none }
@@ -31,6 +32,10 @@ pub fn follow(event: PointerEvent) {
   target = Point { x: held.origin.x + to.x - from.x, y: held.origin.y + to.y - from.y }
   match held.piece {
     :guest(id) => party.try_out(:move_guest(id, geometry.spot_at(target)))
+    :edge(id, edge) => {
+      wedge = party.current.tricks[party.current.find_trick(id) else return].wedge
+      party.try_out(:set_wedge(id, wedge.with_edge_at(edge, geometry.bearing_of(target))))
+    }
   }
 }
 
@@ -52,20 +57,30 @@ fn point_under(event: PointerEvent) -> Point {
 
 // Left and right walk a guest round the magician, and up and down take them farther or nearer.
 pub fn walk(guest: Guest, event: KeyEvent) {
-  if event.alt or event.ctrl or event.meta { return }
-  (turn, stride) = match event.key {
-    "ArrowLeft" => (-degrees_a_press(event), 0)
-    "ArrowRight" => (degrees_a_press(event), 0)
-    "ArrowUp" => (0, 15)
-    "ArrowDown" => (0, -15)
-    else => return
+  (turn, stride) = take_arrow(event) else return
+  bearing = angles.turned(guest.spot.bearing, turn)
+  distance = F64(guest.spot.distance + stride * 3)
+  party.make(:move_guest(guest.id, geometry.indoors(bearing, distance)))
+}
+
+pub fn swing(trick: Trick, edge: Edge, event: KeyEvent) {
+  (right, up) = take_arrow(event) else return
+  bearing = angles.turned(trick.wedge.bearing_of(edge), right + up)
+  party.make(:set_wedge(trick.id, trick.wedge.with_edge_at(edge, bearing)))
+}
+
+// How far right and up an arrow key goes. Any other key is left to the browser.
+fn take_arrow(event: KeyEvent) -> (Int, Int)? {
+  if event.alt or event.ctrl or event.meta { return none }
+  size = if event.shift { 1 } else { 5 }
+  arrow = match event.key {
+    "ArrowLeft" => (-size, 0)
+    "ArrowRight" => (size, 0)
+    "ArrowUp" => (0, size)
+    "ArrowDown" => (0, -size)
+    else => return none
   }
 
   event.prevent_default()
-  bearing = angles.turned(guest.spot.bearing, turn)
-  party.make(:move_guest(guest.id, geometry.indoors(bearing, F64(guest.spot.distance + stride))))
-}
-
-fn degrees_a_press(event: KeyEvent) -> Int {
-  if event.shift { 1 } else { 5 }
+  arrow
 }

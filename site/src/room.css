@@ -5,7 +5,8 @@
   gap: 0.25rem;
 }
 
-.plan { width: 100%; user-select: none; touch-action: none }
+.plan { width: 100%; overflow: visible; user-select: none; touch-action: none }
+.tools { --gap: 0.5rem; justify-content: end; padding-inline: 2% }
 .caption { text-align: center }
 
 .sightline { stroke: var(--red); stroke-width: 2; stroke-dasharray: 0.1 5; stroke-linecap: round }

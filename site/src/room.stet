@@ -5,6 +5,7 @@ import ./guests { Guest }
 import ./judging
 import ./party
 import ./scenery { Plan }
+import ./studying
 import ./wedges { CastWedge, Ring }
 import ./wording
 
@@ -25,7 +26,7 @@ pub view Room() {
           <CastWedge
             wedge={trick.wedge}
             position={position}
-            is_studied={party.favorite == position}
+            is_studied={studying.position == position}
           />
         }
         for position, trick in party.current.tricks {
@@ -33,8 +34,12 @@ pub view Room() {
         }
       }
       for guest in party.current.guests { <Token guest={guest}/> }
+      <studying.Handles/>
     </Plan>
-    <p class="aside caption">"Drag the guests about. Anyone in a trick’s wedge sees its secret."</p>
+    <div class="row tools"><studying.Chooser/></div>
+    <p class="aside caption">
+      "Anyone in a wedge sees that trick’s secret. Drag a guest, or a ◆ to adjust the wedge."
+    </p>
   </section>
 }
 

@@ -1,0 +1,29 @@
+import test_tabs { css, open_tab }
+import ./reading { ratings, reasons }
+
+with test_tabs
+
+test "dragging a handle widens the favorite's wedge over the uncle" {
+  tab = open_tab("/")
+  before = ratings(tab)
+  expect tab.attribute("Wedge’s start", "transform") == "translate(320 -85.7)"
+  tab.point_at(css(".plan"), 320.0, -85.7)
+  tab.pointer_down()
+  tab.point_at(css(".plan"), 200.0, -200.0)
+  tab.pointer_up()
+  expect tab.texts(css(".ink-0 .exposure")) == ["Shows from 45° right, clockwise to 130° right."]
+  expect reasons(tab)[0] == "Uncle Ray would see the coin clipped behind your fingers."
+  expect tab.count(css(".wedge.studied.ink-0")) == 1
+  expect ratings(tab) == before
+}
+
+test "narrowing a chosen wedge by the keys lets its trick back in" {
+  tab = open_tab("/")
+  tab.click("Wedge III")
+  expect tab.texts(css(".studied-name")) == ["The Wedded Rings"]
+  expect tab.count(css(".wedge.studied")) == 1 and tab.count(css(".wedge.studied.ink-2")) == 1
+  for _ in 0..4 { tab.press_in("Wedge’s end", "left") }
+  expect reasons(tab).size == 1
+  tab.press("shift+left")
+  expect reasons(tab).is_empty()
+}
