@@ -46,3 +46,26 @@ pub fn indoors(bearing: Bearing, distance: F64) -> Spot {
 }
 
 pub fn spot_at(point: Point) -> Spot { indoors(bearing_of(point), point.x.hypot(point.y)) }
+
+// The place in front of the magician that's farthest from everyone who's already there.
+pub fn free_spot(taken: [Spot]) -> Spot {
+  var places = List<Spot>()
+  for distance in [150.0, 95.0, 210.0, 290.0] {
+    for degrees in 0..=60 by 10 {
+      places.push(indoors(angles.turned(0, degrees), distance))
+      places.push(indoors(angles.turned(0, -degrees), distance))
+    }
+  }
+
+  places.min_by(place => -elbow_room(place, taken)) else panic("there are always places")
+}
+
+fn elbow_room(place: Spot, taken: [Spot]) -> Int {
+  here = point_of(place)
+  gaps = taken.map(spot => {
+    there = point_of(spot)
+    (here.x - there.x).hypot(here.y - there.y).to_int_clamped(0, 1000)
+  })
+
+  gaps.min() else 0
+}

@@ -20,3 +20,12 @@ test "a guest is drawn indoors, at the very bearing that's judged" {
     }
   }
 }
+
+test "a full room of newcomers stand in front of him, and not on each other" {
+  var taken: List<Spot> = [free_spot([])]
+  for _ in 1..20 {
+    spot = free_spot(taken)
+    expect (spot.bearing <= 60 or spot.bearing >= 300) and elbow_room(spot, taken) >= 36
+    taken.push(spot)
+  }
+}

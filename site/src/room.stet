@@ -1,6 +1,7 @@
 // The plan of the room, with every trick's wedge and every guest.
 import ./dragging
 import ./geometry
+import ./guest_list { GuestList }
 import ./guests { Guest }
 import ./judging
 import ./party
@@ -10,6 +11,8 @@ import ./wedges { CastWedge, Ring }
 import ./wording
 
 pub view Room() {
+  var shows_guest_list = false
+
   <section class="room" aria-labelledby="room-title">
     <h2 id="room-title" class="caps ruled">"Where they will stand"</h2>
     <Plan
@@ -36,7 +39,11 @@ pub view Room() {
       for guest in party.current.guests { <Token guest={guest}/> }
       <studying.Handles/>
     </Plan>
-    <div class="row tools"><studying.Chooser/></div>
+    <div class="row tools">
+      <studying.Chooser/>
+      <button class="small" on.click={@shows_guest_list = true}>"Guest list"</button>
+    </div>
+    if @shows_guest_list { <GuestList on.close={@shows_guest_list = false}/> }
     <p class="aside caption">
       "Anyone in a wedge sees that trick’s secret. Drag a guest, or a ◆ to adjust the wedge."
     </p>

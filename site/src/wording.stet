@@ -38,6 +38,12 @@ pub fn whereabouts(spot: Spot) -> Text {
   "{direction(spot.bearing)}, {(F64(spot.distance) / 100.0).to_fixed(1)} m away"
 }
 
+// Where a guest stands, and which tricks they'd see through from there.
+pub fn outlook(spot: Spot, seen: [Text]) -> Text {
+  finding = if seen.is_empty() { "suspects nothing" } else { "sees through {listed(seen)}" }
+  "Stands {whereabouts(spot)}, and {finding}."
+}
+
 pub fn exposure(wedge: Wedge) -> Text {
   match wedge.width {
     0 => "Safe from every side."

@@ -1,0 +1,87 @@
+// The drawer in which guests are invited, renamed and sent home.
+import icons { Icon }
+import unicode
+import widgets/dialog
+import ./evening
+import ./geometry
+import ./guests { Guest }
+import ./judging
+import ./names
+import ./party
+import ./wording
+
+// A longer name wouldn't fit under its owner on the plan.
+const max_name_length = 20
+
+pub view GuestList(on.close) {
+  <dialog.Sheet side={:right} aria-labelledby="guests-title" on.close={on.close()}>
+    <div class="stack">
+      <h2 id="guests-title" class="caps ruled">"The guests"</h2>
+      <Invitation/>
+      if party.current.guests.is_empty() {
+        <p class="aside">"Nobody is coming yet, so every trick is safe."</p>
+      }
+      <ul tabindex="-1">
+        for guest in party.current.guests { <GuestRow guest={guest}/> }
+      </ul>
+      <button class="primary" on.click={on.close()}>"Done"</button>
+    </div>
+  </dialog.Sheet>
+}
+
+view Invitation() {
+  var name = ""
+  var problem: Text? = none
+  live is_full = party.current.guests.size >= evening.max_guests
+
+  fn invite() {
+    @problem = names.problem(@name, party.current.guests.map(guest => guest.name))
+    if @problem is not none { return }
+    spot = geometry.free_spot(party.current.guests.map(guest => guest.spot))
+    party.make(:invite(unicode.trim(@name), spot))
+    @name = ""
+  }
+
+  <form on.submit={invite()}>
+    <input
+      aria-label="New guest’s name"
+      placeholder="Who else is coming?"
+      maxlength={max_name_length}
+      value={edit @name}
+    />
+    <button disabled={@is_full}>"Invite"</button>
+    if @is_full {
+      <p class="aside">"The room holds {evening.max_guests}, and is full."</p>
+    }
+    if @problem is some(problem) { <p class="danger" role="alert">{problem}</p> }
+  </form>
+}
+
+view GuestRow(guest: Guest) {
+  var problem: Text? = none
+  live seen = party.current.tricks.filter(trick => judging.can_see(guest, trick))
+
+  fn rename(typed: Str) {
+    others = party.current.guests.filter(other => other.id != guest.id)
+    @problem = names.problem(typed, others.map(other => other.name))
+    if @problem is none { party.make(:rename_guest(guest.id, unicode.trim(typed))) }
+  }
+
+  <li>
+    <input
+      aria-label="Name of {guest.name}"
+      maxlength={max_name_length}
+      value={guest.name}
+      on.change={rename(value)}
+    />
+    <button
+      class="ghost icon"
+      aria-label="Send {guest.name} home"
+      on.click={party.make(:remove_guest(guest.id))}
+    >
+      <Icon name={icons.x}/>
+    </button>
+    <p class="aside outlook">{wording.outlook(guest.spot, @seen.map(trick => trick.name))}</p>
+    if @problem is some(problem) { <p class="danger" role="alert">{problem}</p> }
+  </li>
+}

@@ -1,0 +1,60 @@
+import test_tabs { BrowserTab, css, open_tab, role }
+import ./reading { reasons }
+
+with test_tabs
+
+fn open_list() -> BrowserTab {
+  tab = open_tab("/")
+  tab.click("Guest list")
+  tab
+}
+
+fn invite(tab: BrowserTab, name: Str) {
+  tab.type("New guest’s name", name)
+  tab.click("Invite")
+}
+
+test "a new guest appears on the plan once, however often Invite is pressed" {
+  tab = open_list()
+  invite(tab, " Mr. Okafor ")
+  tab.click("Invite")
+  expect tab.texts(role(:alert)) == ["A name is needed."]
+  invite(tab, "mr. okafor")
+  expect tab.texts(role(:alert)) == ["The name “Mr. Okafor” is taken."]
+  tab.click("Done")
+  expect tab.texts(css(".guest"))[4..] == ["Little Ivy", "Mr. Okafor"]
+}
+
+test "the list says what each guest would see" {
+  outlooks = open_list().texts(css(".outlook"))
+  expect outlooks[0] == "Stands 55° right, 1.9 m away, and suspects nothing."
+  expect outlooks[4] == "Stands 95° left, 1.8 m away, and sees through The Wedded Rings."
+}
+
+test "a new name reaches the reason, and a blank one doesn't" {
+  tab = open_list()
+  tab.type("Name of Little Ivy", "Ivy")
+  tab.press("enter")
+  tab.type("Name of Ivy", "")
+  tab.press("enter")
+  expect tab.texts(role(:alert)) == ["A name is needed."]
+  tab.click("Done")
+  expect reasons(tab) == ["Ivy would see the gap in the key ring."]
+}
+
+test "with everyone sent home, nothing is ruled out" {
+  tab = open_list()
+  for name in ["Little Ivy", "Grandma", "Uncle Ray", "Aunt Bea", "Cousin Theo"] {
+    tab.click("Send {name} home")
+  }
+
+  expect tab.is_visible("Nobody is coming yet, so every trick is safe.")
+  tab.click("Done")
+  expect reasons(tab).is_empty() and tab.count(css(".guest")) == 0
+}
+
+test "a full room takes no more" {
+  tab = open_list()
+  for number in 6..=20 { invite(tab, "{number}") }
+  expect tab.is_disabled("Invite") and tab.is_visible("The room holds 20, and is full.")
+}
