@@ -1,6 +1,8 @@
+import widgets/toasts
 import widgets/tooltips
 import ./columns { Columns }
 import ./dragging
+import ./editor { Editor }
 import ./room { Room }
 import ./sliders { Sliders }
 import ./verdict { Verdict }
@@ -19,6 +21,8 @@ view Page() {
       <Verdict/>
     </div>
     <Columns/>
+    <Editor/>
+    <toasts.ToastList/>
     <tooltips.Tooltips/>
   </main>
 }

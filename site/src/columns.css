@@ -3,6 +3,9 @@
   gap: 0.75rem;
 }
 
+h2 { flex: 1 }
+.blank-page { padding: 3rem 0; text-align: center }
+
 .entries {
   display: grid;
   grid-template-columns: repeat(auto-fit, minmax(12rem, 1fr));
@@ -13,7 +16,7 @@
 /* The columns share their rows, so that the sums line up however long a name or a reason is. */
 .entry {
   display: grid;
-  grid-row: span 6;
+  grid-row: span 7;
   grid-template: subgrid / minmax(0, 1fr);
   row-gap: 0.5rem;
   padding: 0.9rem 1.1rem;
@@ -140,6 +143,7 @@ li {
 }
 
 .exposure { text-align: left }
+.revise { justify-self: center }
 
 @media (prefers-reduced-motion: no-preference) {
   .bar i { transition: width 0.2s }

@@ -1,5 +1,8 @@
 // The candidates, side by side like the entries of a conjuring manual.
+import icons { Icon }
+import ./editor
 import ./engravings { Engraving }
+import ./evening
 import ./judging { Entry, Verdict }
 import ./party
 import ./scoring { Part }
@@ -19,8 +22,21 @@ fn standing_of(entry: Entry, position: Size, verdict: Verdict) -> Standing {
 }
 
 pub view Columns() {
+  live is_full = party.entries.size >= evening.max_tricks
+
   <section class="book" aria-labelledby="book-title">
-    <h2 id="book-title" class="caps ruled">"The candidates"</h2>
+    <div class="row">
+      <h2 id="book-title" class="caps ruled">"The candidates"</h2>
+      if @is_full {
+        <span class="aside">"The book holds {evening.max_tricks}, and is full."</span>
+      }
+      <button class="small primary" disabled={@is_full} on.click={editor.begin_new()}>
+        <Icon name={icons.plus}/>"Add a trick"
+      </button>
+    </div>
+    if party.entries.is_empty() {
+      <p class="aside blank-page">"These pages are waiting for your first trick."</p>
+    }
     <div class="entries" tabindex="-1">
       for position, entry in party.entries key entry.trick.id {
         <Column entry={entry} position={position}/>
@@ -51,6 +67,13 @@ view Column(entry: Entry, position: Size) {
     <Sum total={entry.total} parts={entry.parts}/>
     <p class="effect">{entry.trick.effect}</p>
     <p class="aside exposure">{wording.exposure(entry.trick.wedge)}</p>
+    <button
+      class="small revise"
+      aria-label="Revise {entry.trick.name}"
+      on.click={editor.begin_revising(entry.trick)}
+    >
+      <Icon name={icons.feather}/>"Revise"
+    </button>
   </article>
 }
 

@@ -1,0 +1,144 @@
+// The form in which a trick is written into the book, or revised. Nothing changes until it's saved.
+import unicode
+import widgets/dialog
+import widgets/toasts
+import ./angles { Wedge }
+import ./engravings { Engraving }
+import ./evening
+import ./names
+import ./party
+import ./scoring { Criterion, Rating, Ratings }
+import ./studying
+import ./tricks { Figure, Trick }
+import ./wedge_fields { WedgeFields }
+import ./wording
+
+// Most tricks show from behind, so a new one starts that way. It gets its real id when it's added.
+const blank = Trick {
+  id: 0,
+  name: "",
+  ratings: Ratings { surprise: 3, reliability: 3, reset: 3, pocket: 3 },
+  wedge: Wedge { start: 135, width: 90 },
+}
+
+var opened: Trick? = none
+
+pub fn begin_new() { @opened = blank }
+pub fn begin_revising(trick: Trick) { @opened = trick }
+
+pub view Editor() {
+  if @opened is some(trick) {
+    // A stray click outside doesn't close this kind of dialog, so it can't lose a half-written
+    // entry.
+    <dialog.AlertDialog class="editor" aria-labelledby="editor-title" on.close={@opened = none}>
+      <TrickForm key={trick.id} original={trick}/>
+    </dialog.AlertDialog>
+  }
+}
+
+view TrickForm(original: Trick) {
+  var draft = original
+  var problem: Text? = none
+
+  // A trick that another tab has removed meanwhile counts as new, so that saving puts it back.
+  live is_new = party.current.find_trick(original.id) is none
+  live last_place = min(party.current.tricks.size, evening.max_tricks - 1)
+  live position = party.current.find_trick(original.id) else @last_place
+
+  fn save() {
+    @problem = objection_to(@draft)
+    if @problem is not none { return Window.focus("trick-name") }
+
+    trick = tidied(@draft)
+    studying.choose(if @is_new { party.current.next_id } else { trick.id })
+    party.make(if @is_new { :add_trick(trick) } else { :revise_trick(trick) })
+    @opened = none
+  }
+
+  fn remove() {
+    party.make(:remove_trick(original.id))
+    toasts.show("{original.name} was torn out of the book.")
+    @opened = none
+  }
+
+  <form class="ink-{@position}" on.submit={save()}>
+    <h2 id="editor-title" class="caps ruled">
+      if @is_new { "A new entry" } else { "Revise this entry" }
+    </h2>
+    <div class="stack">
+      <label>
+        "Name"
+        <input
+          id="trick-name"
+          maxlength="40"
+          aria-invalid={@problem is not none}
+          value={edit @draft.name}
+        />
+      </label>
+      if @problem is some(problem) { <p class="danger" role="alert">{problem}</p> }
+      <label>"The effect" <textarea maxlength="200" value={edit @draft.effect}></textarea></label>
+      <FigurePicker chosen={edit @draft.figure}/>
+      <div class="ratings">
+        <RatingField criterion={:surprise} rating={edit @draft.ratings.surprise}/>
+        <RatingField criterion={:reliability} rating={edit @draft.ratings.reliability}/>
+        <RatingField criterion={:reset} rating={edit @draft.ratings.reset}/>
+        <RatingField criterion={:pocket} rating={edit @draft.ratings.pocket}/>
+      </div>
+    </div>
+    <WedgeFields trick={edit @draft} position={@position}/>
+    <footer>
+      if not @is_new {
+        <button type="button" class="ghost remove" on.click={remove()}>"Tear it out"</button>
+      }
+      <button type="button" on.click={@opened = none}>"Cancel"</button>
+      <button class="primary">"Save"</button>
+    </footer>
+  </form>
+}
+
+fn objection_to(draft: Trick) -> Text? {
+  others = party.current.tricks.filter(other => other.id != draft.id)
+  if others.size >= evening.max_tricks { return "The book is full. Tear out another trick first." }
+  names.problem(draft.name, others.map(other => other.name))
+}
+
+fn tidied(draft: Trick) -> Trick {
+  Trick {
+    ..draft,
+    name: unicode.trim(draft.name),
+    effect: unicode.trim(draft.effect),
+    secret: unicode.trim(draft.secret),
+  }
+}
+
+view FigurePicker(edit chosen: Figure) {
+  <div class="figures" role="group" aria-label="Engraving">
+    for figure in Figure.all {
+      <button
+        type="button"
+        class="plain"
+        aria-label={figure.label}
+        aria-pressed={figure == @chosen}
+        on.click={@chosen = figure}
+      >
+        <Engraving figure={figure}/>
+      </button>
+    }
+  </div>
+}
+
+view RatingField(criterion: Criterion, edit rating: Rating) {
+  live reading = "{@rating}, {wording.rating_phrase(criterion, @rating)}"
+
+  <label>
+    <span>{criterion.label}<span class="aside">" {@reading}"</span></span>
+    <input
+      type="range"
+      aria-label="Rating for {criterion.label}"
+      aria-valuetext={@reading}
+      min="1"
+      max={scoring.max_rating}
+      value={edit @rating}
+    />
+  </label>
+}

@@ -1,0 +1,91 @@
+import test_tabs { BrowserTab, css, open_tab, role }
+import ./reading { reasons, standings, totals, winner }
+
+with test_tabs
+
+fn begin_trick(tab: BrowserTab, name: Str) {
+  tab.click("Add a trick")
+  tab.type("Name", name)
+}
+
+test "a trick of his own is rated, judged and picked out on the plan" {
+  tab = open_tab("/")
+  begin_trick(tab, " The Shy Thimble ")
+  tab.type("The effect", "It hides.")
+  tab.click("Cups")
+  tab.type("Rating for Surprise", "5")
+  tab.type("Rating for Reliability", "4")
+  tab.type("Rating for Reset time", "2")
+  tab.click("Save")
+  expect winner(tab) == "The Shy Thimble"
+  expect tab.texts(css(".ink-5 .points")) == ["40", "20", "4", "9"] and totals(tab)[5] == "73"
+  expect tab.texts(css(".ink-5 .effect")) == ["It hides."]
+  expect tab.attribute(css(".entry.ink-5 .engraving"), "data-figure") == "cups"
+  expect tab.count(css(".wedge.studied.ink-5")) == 1
+}
+
+test "the form tries a wedge on the guests before it's saved" {
+  tab = open_tab("/")
+  tab.click("Revise The Sealed Prophecy")
+  expect tab.texts(css("figcaption")) == ["Nobody stands in this wedge tonight."]
+  tab.type("Start of the wedge", "340")
+  tab.type("Width of the wedge", "50")
+  tab.type("From there, they would see", "the carbon paper.")
+  reason = "Aunt Bea and Cousin Theo would see the carbon paper."
+  expect tab.texts(css("figcaption")) == [reason] and tab.count(css(".preview .seen")) == 2
+  tab.click("Save")
+  expect reasons(tab)[1] == reason and totals(tab).size == 5
+}
+
+test "a blank or repeated name is refused, and the rest of the form is kept" {
+  tab = open_tab("/")
+  begin_trick(tab, " ")
+  tab.type("The effect", "It hides.")
+  tab.click("Save")
+  expect tab.texts(role(:alert)) == ["A name is needed."] and tab.is_focused("Name")
+  tab.type("Name", "the wedded rings")
+  tab.click("Save")
+  expect tab.texts(role(:alert)) == ["The name “The Wedded Rings” is taken."]
+  expect tab.value("The effect") == "It hides."
+}
+
+test "a canceled revision leaves no trace" {
+  tab = open_tab("/")
+  tab.click("Revise The Restless Queen")
+  tab.type("Rating for Pocket space", "1")
+  tab.click("Cancel")
+  expect totals(tab) == ["72", "70", "65", "57", "63"]
+  tab.click("Revise The Restless Queen")
+  expect tab.value("Rating for Pocket space") == "4"
+}
+
+test "the verdict makes sense as the tricks are torn out, down to none" {
+  tab = open_tab("/")
+  for name in ["Miser’s Farewell", "Restless Queen", "Sealed Prophecy"] { tear_out(tab, name) }
+  expect standings(tab) == ["Ruled out", "Tonight’s trick"]
+  expect tab.texts(css(".advice")) == ["It is the only trick standing, so no weight can unseat it."]
+  tear_out(tab, "Wandering Olive")
+  expect tab.is_visible("Every trick would be seen through. Move someone out of a wedge.")
+  tear_out(tab, "Wedded Rings")
+  expect tab.is_visible("The book is empty. Add a trick to begin.")
+  expect tab.count(css(".wedge")) == 0 and tab.count(css(".handle")) == 0
+}
+
+fn tear_out(tab: BrowserTab, name: Str) {
+  tab.click("Revise The {name}")
+  tab.click("Tear it out")
+}
+
+test "a full book takes no more, but can still be revised" {
+  tab = open_tab("/")
+  for name in ["Six", "Seven", "Eight"] {
+    begin_trick(tab, name)
+    tab.click("Save")
+  }
+
+  expect tab.is_disabled("Add a trick")
+  tab.click("Revise Eight")
+  tab.type("Rating for Pocket space", "1")
+  tab.click("Save")
+  expect totals(tab)[5..] == ["54", "54", "48"]
+}
