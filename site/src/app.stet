@@ -3,6 +3,7 @@ import widgets/tooltips
 import ./columns { Columns }
 import ./dragging
 import ./editor { Editor }
+import ./party
 import ./room { Room }
 import ./sliders { Sliders }
 import ./verdict { Verdict }
@@ -15,6 +16,11 @@ view Page() {
         <p>"or, the Drawing-Room Conjurer’s Guide to Not Being Found Out"</p>
       </hgroup>
     </header>
+    if party.is_unreadable {
+      <p class="alert warning" role="alert">
+        "What was saved here couldn’t be read, so this is the example party."
+      </p>
+    }
     <div class="desk">
       <Sliders/>
       <Room/>

@@ -13,9 +13,8 @@ import ./tricks { Figure, Trick }
 import ./wedge_fields { WedgeFields }
 import ./wording
 
-// Most tricks show from behind, so a new one starts that way. It gets its real id when it's added.
+// Most tricks show from behind, so a new one starts that way.
 const blank = Trick {
-  id: 0,
   name: "",
   ratings: Ratings { surprise: 3, reliability: 3, reset: 3, pocket: 3 },
   wedge: Wedge { start: 135, width: 90 },

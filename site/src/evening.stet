@@ -1,4 +1,5 @@
 // All that the magician has set down about one party, and the steps by which he can change it.
+import json { Json }
 import ./angles { Wedge }
 import ./guests { Guest, Spot }
 import ./judging { Entry }
@@ -9,9 +10,25 @@ import ./tricks { Trick }
 pub const max_tricks = 8
 pub const max_guests = 20
 
-// Tricks and guests draw their ids from one counter.
-pub data Evening { tricks: List<Trick>, guests: List<Guest>, weights: Weights, next_id: Int }
-  where tricks.size <= max_tricks and guests.size <= max_guests
+// Tricks and guests draw their ids from one counter, and no two tricks or two guests share one.
+pub type Evening {
+  pub readonly tricks: List<Trick>,
+  pub readonly guests: List<Guest>,
+  pub readonly weights: Weights,
+  pub readonly next_id: Int,
+} where tricks.size <= max_tricks and guests.size <= max_guests
+  claim every at, trick in @tricks {
+    trick.id < @next_id and every earlier in 0..at { @tricks[earlier].id != trick.id }
+  }
+  claim every at, guest in @guests {
+    guest.id < @next_id and every earlier in 0..at { @guests[earlier].id != guest.id }
+  }
+
+pub Evening is Json
+
+pub fn Evening.new(weights: Weights) -> Evening {
+  Evening { tricks: [], guests: [], weights, next_id: 1 }
+}
 
 pub type Step =
   | reweigh(Reweighting)

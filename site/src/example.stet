@@ -2,22 +2,19 @@
 // from spoiling the favorite.
 import ./angles { Wedge }
 import ./evening { Evening }
-import ./guests { Guest, Spot }
+import ./guests { Spot }
 import ./scoring { Ratings, Weights }
 import ./tricks { Trick }
 
 pub fn party() -> Evening {
-  Evening {
-    tricks: book,
-    guests: family,
-    weights: Weights { surprise: 8, reliability: 5, reset: 2, pocket: 3 },
-    next_id: 11,
-  }
+  var planned = Evening(Weights { surprise: 8, reliability: 5, reset: 2, pocket: 3 })
+  for trick in book { planned.apply(:add_trick(trick)) }
+  for (name, spot) in family { planned.apply(:invite(name, spot)) }
+  planned
 }
 
 const book: List<Trick> = [
   Trick {
-    id: 1,
     name: "The Miser’s Farewell",
     effect: "A borrowed coin melts away at the fingertips, and is found under its owner’s teacup.",
     secret: "the coin clipped behind your fingers",
@@ -26,7 +23,6 @@ const book: List<Trick> = [
     wedge: Wedge { start: 75, width: 55 },
   },
   Trick {
-    id: 2,
     name: "The Restless Queen",
     effect: "A chosen card, lost in the pack, climbs out by itself when it is called by name.",
     secret: "your little finger pushing the card",
@@ -35,7 +31,6 @@ const book: List<Trick> = [
     wedge: Wedge { start: 115, width: 100 },
   },
   Trick {
-    id: 3,
     name: "The Wedded Rings",
     effect: "Three solid rings pass through one another, and part again at a breath.",
     secret: "the gap in the key ring",
@@ -44,7 +39,6 @@ const book: List<Trick> = [
     wedge: Wedge { start: 230, width: 55 },
   },
   Trick {
-    id: 4,
     name: "The Wandering Olive",
     effect: "An olive strolls from cup to cup, and returns from its travels as a lemon.",
     secret: "the lemon waiting in your palm",
@@ -53,7 +47,6 @@ const book: List<Trick> = [
     wedge: Wedge { start: 150, width: 95 },
   },
   Trick {
-    id: 5,
     name: "The Sealed Prophecy",
     effect: "An envelope, on the mantel since lunch, foretells a number that the guests make up.",
     secret: "the pencil lead under your thumbnail",
@@ -63,10 +56,10 @@ const book: List<Trick> = [
   },
 ]
 
-const family: List<Guest> = [
-  Guest { id: 6, name: "Uncle Ray", spot: Spot { bearing: 55, distance: 190 } },
-  Guest { id: 7, name: "Grandma", spot: Spot { bearing: 318, distance: 245 } },
-  Guest { id: 8, name: "Aunt Bea", spot: Spot { bearing: 24, distance: 180 } },
-  Guest { id: 9, name: "Cousin Theo", spot: Spot { bearing: 345, distance: 155 } },
-  Guest { id: 10, name: "Little Ivy", spot: Spot { bearing: 265, distance: 175 } },
+const family: List<(Text, Spot)> = [
+  ("Uncle Ray", Spot { bearing: 55, distance: 190 }),
+  ("Grandma", Spot { bearing: 318, distance: 245 }),
+  ("Aunt Bea", Spot { bearing: 24, distance: 180 }),
+  ("Cousin Theo", Spot { bearing: 345, distance: 155 }),
+  ("Little Ivy", Spot { bearing: 265, distance: 175 }),
 ]

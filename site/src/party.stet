@@ -1,14 +1,18 @@
-// The evening that's being planned. Other files can only change it by a step.
+// The evening that's being planned, which is saved in the browser. Other files can only change it
+// by a step.
+import storage
 import ./evening { Evening, Step }
 import ./example
 import ./judging
 
-var settled = example.party()
+live saved = storage.slot("evening", example.party())
+
+pub live is_unreadable = @saved.is_unreadable
 
 // A drag that's under way shows everywhere on the page, but isn't kept until it's let go.
 var trial: Step? = none
 
-pub live current = with_trial(@settled, @trial)
+pub live current = with_trial(@saved.value, @trial)
 pub live entries = @current.entries()
 pub live verdict = judging.decide(@entries)
 pub live favorite = judging.favorite(@entries)
@@ -18,7 +22,7 @@ fn with_trial(take base: Evening, step: Step?) -> Evening {
   base
 }
 
-pub fn make(step: Step) { @settled.apply(step) }
+pub fn make(step: Step) { @saved.change(it => it.apply(step)) }
 
 pub fn try_out(step: Step) { @trial = step }
 pub fn drop_trial() { @trial = none }

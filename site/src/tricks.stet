@@ -13,7 +13,8 @@ pub table Figure | label: Str {
 }
 
 pub data Trick {
-  key id: Int,
+  // A trick gets its id when it's added to an evening.
+  key id: Int = 0,
   name: Text,
   // What the audience is meant to see.
   effect: Text = "",

@@ -1,15 +1,15 @@
+import ./evening { Evening }
 import ./example
 import ./guests { Spot }
 import ./scoring { Ratings }
+import ./tricks { Trick }
 
 // The example's first few tricks with other ratings, under even weights, in an empty room.
 fn advice_for(rows: [(Rating, Rating)]) -> Text? {
-  var party = example.party()
-  party.guests.clear()
-  party.tricks.truncate(rows.size)
-  party.weights = Weights { surprise: 5, reliability: 5, reset: 5, pocket: 5 }
+  var party = Evening(Weights { surprise: 5, reliability: 5, reset: 5, pocket: 5 })
   for at, (surprise, reliability) in rows {
-    party.tricks[at].ratings = Ratings { surprise, reliability, reset: 3, pocket: 3 }
+    ratings = Ratings { surprise, reliability, reset: 3, pocket: 3 }
+    party.apply(:add_trick(Trick { ..example.party().tricks[at], ratings }))
   }
 
   advice(party.entries(), party.weights)?.sentence
@@ -38,7 +38,7 @@ test "a reason names everyone who would see, even if the secret was left blank" 
   expect reason(party.entries()[2]) == "Little Ivy would see the gap in the key ring."
   party.apply(:move_guest(6, Spot { bearing: 230, distance: 90 }))
   party.apply(:move_guest(7, Spot { bearing: 285, distance: 90 }))
-  party.tricks[2].secret = ""
+  party.apply(:revise_trick(Trick { ..party.tricks[2], secret: "" }))
   expect reason(party.entries()[2]) == "Uncle Ray, Grandma and Little Ivy would see how it is done."
 }
 
