@@ -9,10 +9,16 @@ main {
 }
 
 header {
+  display: grid;
+  grid-template-columns: 1fr auto 1fr;
+  align-items: end;
   padding-bottom: 0.6rem;
   border-bottom: 4px double var(--black);
   text-align: center;
 }
+
+hgroup { grid-column: 2 }
+.history { --gap: 0.25rem; justify-content: end }
 
 h1 {
   font-size: clamp(1.7rem, 4vw, 2.6rem);
@@ -31,4 +37,16 @@ hgroup p {
   display: grid;
   grid-template-columns: minmax(0, 1fr) minmax(0, 2.1fr) minmax(0, 1.1fr);
   gap: 1.25rem 2rem;
+}
+
+footer {
+  display: grid;
+  justify-items: center;
+  gap: 0.5rem;
+  margin-top: 0.5rem;
+  padding-top: 1rem;
+  border-top: 4px double var(--black);
+  text-align: center;
+
+  p { max-width: 42rem }
 }

@@ -1,3 +1,6 @@
+import icons { Icon }
+import widgets/dialog
+import widgets/shortcuts
 import widgets/toasts
 import widgets/tooltips
 import ./columns { Columns }
@@ -8,14 +11,45 @@ import ./room { Room }
 import ./sliders { Sliders }
 import ./verdict { Verdict }
 
+type Shortcut = undo | redo
+
+const commands = [
+  shortcuts.Command { id: Shortcut.undo, label: "Undo", keys: "mod+z" },
+  shortcuts.Command { id: Shortcut.redo, label: "Redo", keys: "mod+shift+z" },
+]
+
+fn run(shortcut: Shortcut) {
+  dragging.cancel()
+  match shortcut {
+    :undo => party.step_back()
+    :redo => party.step_forward()
+  }
+}
+
+action offer_example() {
+  skip if running
+
+  detail = "It takes the place of your own tricks, guests and weights."
+  if await dialog.confirm(
+    "Restore the example party?",
+    detail: detail,
+    accept: "Restore",
+    is_destructive: true,
+  ) {
+    party.restore_example()
+  }
+}
+
 view Page() {
-  <main class="light" on.keydown.escape={dragging.cancel()}>
-    <header>
-      <hgroup>
-        <h1>"Which Trick Tonight"</h1>
-        <p>"or, the Drawing-Room Conjurer’s Guide to Not Being Found Out"</p>
-      </hgroup>
-    </header>
+  var listener = shortcuts.Listener()
+
+  fn hear(key: KeyEvent) {
+    if key.key == "Escape" { dragging.cancel() }
+    if @listener.press(key, commands) is some(shortcut) { run(shortcut) }
+  }
+
+  <main class="light" on.keydown={hear(event)}>
+    <Masthead/>
     if party.is_unreadable {
       <p class="alert warning" role="alert">
         "What was saved here couldn’t be read, so this is the example party."
@@ -27,8 +61,38 @@ view Page() {
       <Verdict/>
     </div>
     <Columns/>
+    <Colophon/>
     <Editor/>
+    <dialog.ConfirmDialog/>
     <toasts.ToastList/>
     <tooltips.Tooltips/>
   </main>
+}
+
+view Masthead() {
+  <header>
+    <hgroup>
+      <h1>"Which Trick Tonight"</h1>
+      <p>"or, the Drawing-Room Conjurer’s Guide to Not Being Found Out"</p>
+    </hgroup>
+    <div class="row history">
+      <button class="small ghost" disabled={not party.can_undo} on.click={run(:undo)}>
+        <Icon name={icons.undo_2}/>"Undo"
+      </button>
+      <button class="small ghost" disabled={not party.can_redo} on.click={run(:redo)}>
+        <Icon name={icons.redo_2}/>"Redo"
+      </button>
+    </div>
+  </header>
+}
+
+view Colophon() {
+  <footer>
+    <p class="aside">
+      "Each total is your ratings times tonight’s weights. One guest in a wedge, or on its very edge, "
+      "rules that trick out, and neither distance nor furniture will hide it. "
+      "Your secrets stay in this browser."
+    </p>
+    <button class="small ghost" on.click={offer_example()}>"Restore the example"</button>
+  </footer>
 }

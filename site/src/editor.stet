@@ -56,7 +56,7 @@ view TrickForm(original: Trick) {
 
   fn remove() {
     party.make(:remove_trick(original.id))
-    toasts.show("{original.name} was torn out of the book.")
+    toasts.show("{original.name} was torn out of the book. Undo brings it back.")
     @opened = none
   }
 

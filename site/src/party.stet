@@ -1,13 +1,20 @@
-// The evening that's being planned, which is saved in the browser. Other files can only change it
-// by a step.
+// The evening that's being planned, which is saved in the browser, and its history for Undo.
 import storage
+import extra/undo { History }
 import ./evening { Evening, Step }
 import ./example
 import ./judging
+import ./scoring { Reweighting }
 
-live saved = storage.slot("evening", example.party())
+// Undo would erase another tab's work, so the history is forgotten when one saves.
+live saved = storage.slot("evening", example.party(), on.outside_change: forget_history())
+
+var history = History<Evening>.new()
+var is_sliding = false
 
 pub live is_unreadable = @saved.is_unreadable
+pub live can_undo = @history.can_undo()
+pub live can_redo = @history.can_redo()
 
 // A drag that's under way shows everywhere on the page, but isn't kept until it's let go.
 var trial: Step? = none
@@ -22,8 +29,50 @@ fn with_trial(take base: Evening, step: Step?) -> Evening {
   base
 }
 
-pub fn make(step: Step) { @saved.change(it => it.apply(step)) }
+pub fn make(step: Step) {
+  before = copy @saved.value
+  @saved.change(it => it.apply(step))
+  remember(before)
+}
+
+// All the notches of one slide are undone together.
+pub fn slide(change: Reweighting) {
+  before = copy @saved.value
+  @saved.change(it => it.apply(:reweigh(change)))
+  if not @is_sliding { @history.record(before) }
+  @is_sliding = true
+}
+
+pub fn end_slide() { @is_sliding = false }
+
+pub fn restore_example() {
+  before = copy @saved.value
+  @saved.set(example.party())
+  remember(before)
+}
 
 pub fn try_out(step: Step) { @trial = step }
 pub fn drop_trial() { @trial = none }
 pub fn keep_trial() { make(@trial.take() else return) }
+
+pub fn step_back() {
+  var shown = copy @saved.value
+  if @history.undo(edit shown) { @saved.set(shown) }
+  end_slide()
+}
+
+pub fn step_forward() {
+  var shown = copy @saved.value
+  if @history.redo(edit shown) { @saved.set(shown) }
+  end_slide()
+}
+
+fn remember(before: Evening) {
+  if before != @saved.value { @history.record(before) }
+  end_slide()
+}
+
+fn forget_history() {
+  @history.clear()
+  end_slide()
+}

@@ -23,7 +23,8 @@ pub view Sliders() {
           min="0"
           max={scoring.max_weight}
           value={weight}
-          on.input={party.make(:reweigh(Reweighting { criterion, weight: value }))}
+          on.input={party.slide(Reweighting { criterion, weight: value })}
+          on.change={party.end_slide()}
         />
         <span class="aside">{question(criterion)}</span>
       </label>

@@ -1,0 +1,67 @@
+import test_tabs { css, open_tab }
+import ./reading { totals, winner }
+
+with test_tabs
+
+test "Undo brings back a trick that was torn out, and Redo takes it away again" {
+  tab = open_tab("/")
+  expect tab.is_disabled("Undo") and tab.is_disabled("Redo")
+  tab.click("Revise The Restless Queen")
+  tab.click("Tear it out")
+  tab.press("ctrl+z")
+  expect totals(tab) == ["72", "70", "65", "57", "63"]
+  tab.click("Redo")
+  tab.reload()
+  expect totals(tab) == ["72", "65", "57", "63"]
+}
+
+test "each whole slide is one step to undo" {
+  tab = open_tab("/")
+  tab.type("Weight of Surprise", "7")
+  tab.point_at("Weight of Surprise", 190.0, 10.0)
+  tab.pointer_down()
+  for x in [140.0, 80.0, 2.0] { tab.point_at("Weight of Surprise", x, 10.0) }
+  tab.pointer_up()
+  expect tab.value("Weight of Surprise") == "0"
+  tab.click("Undo")
+  expect tab.value("Weight of Surprise") == "7"
+}
+
+test "a whole drag is one step to undo, and a press that goes nowhere is none" {
+  tab = open_tab("/")
+  tab.click("Uncle Ray")
+  expect tab.is_disabled("Undo")
+  tab.point_at(css(".plan"), 155.6, -109.0)
+  tab.pointer_down()
+  for y in [-150.0, -30.0, 20.0] { tab.point_at(css(".plan"), 270.0, y) }
+  tab.pointer_up()
+  expect winner(tab) == "The Restless Queen"
+  tab.click("Undo")
+  expect winner(tab) == "The Miser’s Farewell" and tab.is_disabled("Undo")
+}
+
+test "Undo can't erase another tab's work" {
+  (first, second) = (open_tab("/"), open_tab("/"))
+  first.type("Weight of Surprise", "1")
+  expect first.is_enabled("Undo")
+  second.type("Weight of Reliability", "1")
+  expect first.is_disabled("Undo") and first.texts(css(".weight")) == ["× 1", "× 1", "× 2", "× 3"]
+}
+
+test "restoring the example asks first, and can be undone" {
+  tab = open_tab("/")
+  tab.type("Weight of Surprise", "1")
+  tab.click("Restore the example")
+  tab.click("Cancel")
+  expect tab.value("Weight of Surprise") == "1"
+  tab.click("Restore the example")
+  tab.click("Restore")
+  expect tab.value("Weight of Surprise") == "8"
+  tab.click("Undo")
+  expect tab.value("Weight of Surprise") == "1"
+}
+
+test "the page survives being used at random" {
+  set_time_limit(120s)
+  open_tab("/").run_random_steps(80)
+}
