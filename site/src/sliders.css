@@ -1,13 +1,14 @@
 .weights {
   display: grid;
   align-content: start;
-  gap: 1rem;
+  gap: 0.6rem 1.25rem;
 }
 
 label {
   display: grid;
   grid-template-columns: 1fr auto;
-  gap: 0.1rem;
+  align-content: start;
+  gap: 0;
   font-weight: 400;
 }
 

@@ -1,6 +1,7 @@
 // The weights, by which he says what matters on this occasion.
 import ./party
 import ./scoring { Criterion, Reweighting }
+import ./tally { Tally }
 
 table question(criterion: Criterion) -> Str {
   :surprise    => "Must it astonish?"
@@ -29,5 +30,6 @@ pub view Sliders() {
         <span class="aside">{question(criterion)}</span>
       </label>
     }
+    <Tally/>
   </section>
 }
