@@ -24,6 +24,7 @@
   --muted-foreground: var(--faded);
   --destructive: var(--red);
   --border: var(--hairline);
+  --ring: #80613a;
 
   --radius: 2px;
   --font-size: 1rem;
@@ -80,7 +81,6 @@ h1, h2, h3, p, figure { margin: 0 }
 input[type="range"] {
   width: 100%;
   margin: 0;
-  accent-color: var(--black);
 }
 
 /* Each criterion has a shading of its own, as in an engraved chart. */

@@ -31,6 +31,7 @@ h1 {
 hgroup p {
   color: var(--red);
   font-style: italic;
+  text-wrap: balance;
 }
 
 .desk {
@@ -49,4 +50,19 @@ footer {
   text-align: center;
 
   p { max-width: 42rem }
+}
+
+/* The plan comes first on a narrow screen, where a verdict that grew above it would move it mid-drag. */
+@media (width < 66rem) {
+  header { grid-template-columns: minmax(0, 1fr) }
+  hgroup { grid-column: 1 }
+  .history { justify-content: center }
+
+  .desk {
+    grid-template-columns: repeat(auto-fit, minmax(min(19rem, 100%), 1fr));
+    width: min(100%, 48rem);
+    margin-inline: auto;
+  }
+
+  .desk > :global(.room) { grid-column: 1 / -1; order: -1 }
 }

@@ -93,6 +93,6 @@ view Colophon() {
       "rules that trick out, and neither distance nor furniture will hide it. "
       "Your secrets stay in this browser."
     </p>
-    <button class="small ghost" on.click={offer_example()}>"Restore the example"</button>
+    <button class="small" on.click={offer_example()}>"Restore the example"</button>
   </footer>
 }

@@ -65,3 +65,20 @@ test "the page survives being used at random" {
   set_time_limit(120s)
   open_tab("/").run_random_steps(80)
 }
+
+test "a full book with long names fits a phone, a tablet and a laptop" {
+  set_time_limit(120s)
+  tab = open_tab("/")
+  for letter in ["M", "W", "X"] {
+    tab.click("Add a trick")
+    tab.type("Name", letter.repeat(40))
+    tab.type("Rating for Surprise", "5")
+    tab.type("Rating for Reliability", "5")
+    tab.click("Save")
+  }
+
+  for width in [340, 800, 1080] {
+    tab.resize(width, 800)
+    expect not tab.overflows_horizontally(css("html"))
+  }
+}

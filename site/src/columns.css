@@ -8,8 +8,11 @@ h2 { flex: 1 }
 
 .entries {
   display: grid;
-  grid-template-columns: repeat(auto-fit, minmax(12rem, 1fr));
+  grid-auto-columns: minmax(12rem, 20rem);
+  grid-auto-flow: column;
+  justify-content: safe center;
   row-gap: 1.5rem;
+  overflow-x: auto;
   outline: none;
 }
 
@@ -19,7 +22,7 @@ h2 { flex: 1 }
   grid-row: span 7;
   grid-template: subgrid / minmax(0, 1fr);
   row-gap: 0.5rem;
-  padding: 0.9rem 1.1rem;
+  padding: 0.9rem;
   overflow-wrap: anywhere;
   text-align: center;
   transition: background-color 0.25s;
@@ -40,15 +43,17 @@ h3 {
   padding: 0.15rem 0.6rem;
   border: 3px double transparent;
   color: var(--faded);
+  letter-spacing: 0.08em;
+  white-space: nowrap;
 }
 
 .is-winner {
   background: var(--paper-light);
   outline: 3px double var(--black);
-  outline-offset: -2px;
+  outline-offset: -3px;
 
   .standing {
-    padding-inline: 1.1rem;
+    padding-inline: 0.9rem;
     background: var(--black);
     color: var(--paper-light);
     clip-path: polygon(0 0, 100% 0, 95% 50%, 100% 100%, 0 100%, 5% 50%);
@@ -154,16 +159,21 @@ li {
   from { scale: 1.8; opacity: 0 }
 }
 
-/* On a phone they stay side by side, and are leafed through. */
-@media screen and (width < 44rem) {
-  .entries {
-    grid-auto-columns: 15rem;
-    grid-auto-flow: column;
-    grid-template-columns: none;
-    padding-block: 2px;
-    overflow-x: auto;
-    scroll-snap-type: x proximity;
-  }
+/* Too many for one row are split evenly, so that no column is left by itself. */
+@media (width >= 66rem) {
+  .entries:has(> :nth-child(7)) { grid-auto-flow: row; grid-template-columns: repeat(4, 1fr) }
+}
 
+@media (66rem <= width < 79rem) {
+  .entries:has(> :nth-child(6):last-child) { grid-auto-flow: row; grid-template-columns: repeat(3, 1fr) }
+}
+
+/* On a narrow screen they're leafed through, with the next one's edge showing. */
+@media screen and (width < 66rem) {
+  .entries { grid-auto-columns: max(14rem, 29%); scroll-snap-type: x proximity }
   .entry { scroll-snap-align: start }
+}
+
+@media print {
+  .entries { grid-auto-flow: row; grid-template-columns: repeat(3, 1fr) }
 }

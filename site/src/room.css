@@ -6,8 +6,8 @@
 }
 
 .plan { width: 100%; overflow: visible; user-select: none; touch-action: none }
-.tools { --gap: 0.5rem; justify-content: end; padding-inline: 2% }
-.caption { text-align: center }
+.tools { --gap: 0.5rem; align-items: start; padding-inline: 2% }
+.caption { text-align: center; text-wrap: balance }
 
 .sightline { stroke: var(--red); stroke-width: 2; stroke-dasharray: 0.1 5; stroke-linecap: round }
 

@@ -14,3 +14,10 @@ label {
 
 input, .aside { grid-column: 1 / -1 }
 .name, .weight { grid-column: auto; font-size: 1.1rem }
+
+@media (width < 34rem) {
+  .weights { grid-template-columns: 1fr 1fr }
+  h2 { grid-column: 1 / -1 }
+  .name, .weight { font-size: 0.95rem }
+  .aside { display: none }
+}

@@ -41,5 +41,6 @@ button {
 
 @media (width < 34rem) {
   .handle > * { scale: 1.5 }
-  .chooser { flex-basis: 100% }
+  .chooser { flex-wrap: wrap }
+  .studied-name { flex-basis: 100% }
 }

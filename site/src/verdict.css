@@ -33,3 +33,7 @@ button { justify-self: center }
   font-size: 0.95rem;
   line-height: 1.25;
 }
+
+@media (width < 34rem) {
+  .choice :global(.engraving) { display: none }
+}

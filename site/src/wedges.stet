@@ -25,11 +25,16 @@ pub view Ring(wedge: Wedge, position: Size) {
   if wedge.width == 0 { return }
 
   radius = F64(36 + position * 12)
-  label = geometry.along(wedge.middle(), radius)
+  label = geometry.along(wedge.middle(), radius).rounded()
+
+  // The numeral lies along its ring, whichever way up is easier to read.
+  tilt = if 90 < wedge.middle() < 270 { wedge.middle() - 180 } else { wedge.middle() }
 
   <g class="ring ink-{position}">
     <Sector wedge={wedge} inner={radius - 5.5} outer={radius + 5.5}/>
-    <text x={label.x} y={label.y}>{wording.numeral(position)}</text>
+    <text transform="translate({label.x} {label.y}) rotate({tilt})">
+      {wording.numeral(position)}
+    </text>
   </g>
 }
 
