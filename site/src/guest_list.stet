@@ -14,25 +14,8 @@ import ./wording
 const max_name_length = 20
 
 pub view GuestList(on.close) {
-  <dialog.Sheet side={:right} aria-labelledby="guests-title" on.close={on.close()}>
-    <div class="stack">
-      <h2 id="guests-title" class="caps ruled">"The guests"</h2>
-      <Invitation/>
-      if party.current.guests.is_empty() {
-        <p class="aside">"Nobody is coming yet, so every trick is safe."</p>
-      }
-      <ul tabindex="-1">
-        for guest in party.current.guests { <GuestRow guest={guest}/> }
-      </ul>
-      <button class="primary" on.click={on.close()}>"Done"</button>
-    </div>
-  </dialog.Sheet>
-}
-
-view Invitation() {
   var name = ""
   var problem: Text? = none
-  live is_full = party.current.guests.size >= evening.max_guests
 
   fn invite() {
     @problem = names.problem(@name, party.current.guests.map(guest => guest.name))
@@ -42,7 +25,31 @@ view Invitation() {
     @name = ""
   }
 
-  <form on.submit={invite()}>
+  // Someone who types a name and goes straight to Done means that guest to come.
+  fn finish() {
+    if not @name.is_blank() { invite() }
+    if @name.is_blank() { on.close() }
+  }
+
+  <dialog.Sheet side={:right} aria-labelledby="guests-title" on.close={on.close()}>
+    <div class="stack">
+      <h2 id="guests-title" class="caps ruled">"The guests"</h2>
+      <Invitation name={edit @name} problem={@problem} on.invite={invite()}/>
+      if party.current.guests.is_empty() {
+        <p class="aside">"Nobody is coming yet, so every trick is safe."</p>
+      }
+      <ul tabindex="-1">
+        for guest in party.current.guests { <GuestRow guest={guest}/> }
+      </ul>
+      <button class="primary" on.click={finish()}>"Done"</button>
+    </div>
+  </dialog.Sheet>
+}
+
+view Invitation(edit name: Text, problem: Text?, on.invite) {
+  live is_full = party.current.guests.size >= evening.max_guests
+
+  <form on.submit={on.invite()}>
     <input
       aria-label="New guest’s name"
       placeholder="Who else is coming?"
@@ -53,7 +60,7 @@ view Invitation() {
     if @is_full {
       <p class="aside">"The room holds {evening.max_guests}, and is full."</p>
     }
-    if @problem is some(problem) { <p class="danger" role="alert">{problem}</p> }
+    if problem is some(text) { <p class="danger" role="alert">{text}</p> }
   </form>
 }
 

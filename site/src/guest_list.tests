@@ -58,3 +58,15 @@ test "a full room takes no more" {
   for number in 6..=20 { invite(tab, "{number}") }
   expect tab.is_disabled("Invite") and tab.is_visible("The room holds 20, and is full.")
 }
+
+test "Done keeps a name that was only typed, unless it's taken" {
+  tab = open_list()
+  tab.type("New guest’s name", "Grandma")
+  tab.click("Done")
+  expect tab.texts(role(:alert)) == ["The name “Grandma” is taken."]
+  tab.type("Name of Grandma", "Nan")
+  tab.click("Done")
+  expect tab.count(role(:dialog)) == 0
+  expect tab.texts(css(".guest"))
+    == ["Uncle Ray", "Nan", "Aunt Bea", "Cousin Theo", "Little Ivy", "Grandma"]
+}
