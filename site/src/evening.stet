@@ -57,6 +57,18 @@ pub fn Evening.apply(edit self, step: Step) {
     @tricks.map(trick => trick.ratings) == (old @tricks).map(trick => trick.ratings)
   }
 
+  // A slide or a move does just what was asked.
+  claim if step is :reweigh(change) {
+    @weights == (old @weights).after(change) and @guests == old @guests
+  } else {
+    @weights == old @weights
+  }
+
+  claim if step is :move_guest(id, spot) {
+    @guests
+      == (old @guests).map(guest => if guest.id == id { Guest { ..guest, spot } } else { guest })
+  }
+
   match step {
     :reweigh(change) => @weights = @weights.after(change)
     :invite(name, spot) => {

@@ -131,6 +131,11 @@ pub fn find_upset(entries: [Entry], winner: Size, runner_up: Size, weights: Weig
 
   claim if result is :passes_winner(change) {
     would_pass(entries[runner_up], entries[winner], weights.after(change))
+      and every other: Reweighting {
+        if would_pass(entries[runner_up], entries[winner], weights.after(other)) {
+          weights.notches_to(change) <= weights.notches_to(other)
+        }
+      }
   }
 
   claim if result is :out_of_reach {
