@@ -24,7 +24,7 @@
   --muted-foreground: var(--faded);
   --destructive: var(--red);
   --border: var(--hairline);
-  --ring: #80613a;
+  --ring: light-dark(#5a4326, #c4b28a);
 
   --radius: 2px;
   --font-size: 1rem;
