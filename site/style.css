@@ -25,6 +25,7 @@
   --destructive: var(--red);
   --border: var(--hairline);
   --ring: light-dark(#5a4326, #c4b28a);
+  --ring-foreground: light-dark(#fbf6e7, #2b2118);
 
   --radius: 2px;
   --font-size: 1rem;
