@@ -89,3 +89,27 @@ test "a full book takes no more, but can still be revised" {
   tab.click("Save")
   expect totals(tab)[5..] == ["54", "54", "48"]
 }
+
+test "a new trick isn't lost if another tab fills the book first" {
+  (first, second) = (open_tab("/"), open_tab("/"))
+  begin_trick(first, "Nine")
+  for name in ["Six", "Seven", "Eight"] {
+    begin_trick(second, name)
+    second.click("Save")
+  }
+
+  first.click("Save")
+  expect first.texts(role(:alert)) == ["The book is full. Tear out another trick first."]
+  expect first.value("Name") == "Nine"
+}
+
+test "a wedge of no width is safe from every side, and leaves the plan" {
+  tab = open_tab("/")
+  tab.click("Revise The Wedded Rings")
+  tab.type("Start of the wedge", "265")
+  tab.type("Width of the wedge", "0")
+  tab.click("Save")
+  expect reasons(tab).is_empty() and tab.texts(css(".ink-2 .exposure")) == ["Safe from every side."]
+  expect tab.texts(css(".plan .ring")) == ["I", "II", "IV", "V"]
+  expect tab.count(css(".plan .wedge")) == 4 and tab.count(css(".handle")) == 0
+}

@@ -88,3 +88,12 @@ test "by the arrow keys, one degree is the difference between safe and seen" {
   tab.press("shift+left")
   expect winner(tab) == "The Miser’s Farewell"
 }
+
+test "a guest who's held by the shoulder doesn't jump to the pointer" {
+  tab = open_tab("/")
+  tab.point_at(plan, 155.6, -94.0)
+  tab.pointer_down()
+  tab.point_at(plan, 270.0, 15.0)
+  tab.pointer_up()
+  expect tab.attribute("Uncle Ray", "aria-valuetext") == "90° right, 2.7 m away"
+}

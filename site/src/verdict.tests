@@ -35,3 +35,12 @@ test "a higher total that's ruled out is explained" {
   expect tab.texts(css(".fallen"))
     == ["The Wedded Rings scores higher, but Little Ivy would see the gap in the key ring."]
 }
+
+test "the third trick that the sentence names is never one that's ruled out" {
+  tab = open_tab("/")
+  tab.click("Revise The Wedded Rings")
+  tab.type("Rating for Reliability", "5")
+  tab.click("Save")
+  for criterion in Criterion.all { tab.type("Weight of {criterion.label}", "0") }
+  expect tab.has_text(css(".advice"), "though The Sealed Prophecy then has 5.")
+}
