@@ -58,6 +58,9 @@ pub fn Weights.after(self, change: Reweighting) -> Weights {
 
 // How far a slider has to move to make this change.
 pub fn Weights.notches_to(self, change: Reweighting) -> Int {
+  spec from = @get(change.criterion)
+  claim result >= 0 and (from + result == change.weight or from - result == change.weight)
+
   (change.weight - @get(change.criterion)).abs()
 }
 
