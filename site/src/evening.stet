@@ -57,17 +57,10 @@ pub fn Evening.apply(edit self, step: Step) {
     @tricks.map(trick => trick.ratings) == (old @tricks).map(trick => trick.ratings)
   }
 
-  // A slide or a move does just what was asked.
-  claim if step is :reweigh(change) {
-    @weights == (old @weights).after(change) and @guests == old @guests
-  } else {
-    @weights == old @weights
-  }
-
-  claim if step is :move_guest(id, spot) {
-    @guests
-      == (old @guests).map(guest => if guest.id == id { Guest { ..guest, spot } } else { guest })
-  }
+  // Each step does just what was asked, and leaves everything else as it was, in the same order.
+  claim @weights == weights_after(old self, step)
+  claim @guests == guests_after(old self, step)
+  claim @tricks == tricks_after(old self, step)
 
   match step {
     :reweigh(change) => @weights = @weights.after(change)
@@ -87,6 +80,37 @@ pub fn Evening.apply(edit self, step: Step) {
     :revise_trick(trick) => if @find_trick(trick.id) is some(at) { @tricks[at] = trick }
     :set_wedge(id, wedge) => if @find_trick(id) is some(at) { @tricks[at].wedge = wedge }
     :remove_trick(id) => @tricks.retain(trick => trick.id != id)
+  }
+}
+
+spec fn weights_after(evening: Evening, step: Step) -> Weights {
+  if step is :reweigh(change) { evening.weights.after(change) } else { evening.weights }
+}
+
+spec fn guests_after(evening: Evening, step: Step) -> [Guest] {
+  present = evening.guests
+  match step {
+    :invite(name, spot) if present.size < max_guests =>
+      present + [Guest { id: evening.next_id, name, spot }]
+    :move_guest(id, spot) =>
+      present.map(guest => if guest.id == id { Guest { ..guest, spot } } else { guest })
+    :rename_guest(id, name) =>
+      present.map(guest => if guest.id == id { Guest { ..guest, name } } else { guest })
+    :remove_guest(id) => present.filter(guest => guest.id != id)
+    else => present
+  }
+}
+
+spec fn tricks_after(evening: Evening, step: Step) -> [Trick] {
+  book = evening.tricks
+  match step {
+    :add_trick(added) if book.size < max_tricks => book + [Trick { ..added, id: evening.next_id }]
+    :revise_trick(revised) =>
+      book.map(trick => if trick.id == revised.id { revised } else { trick })
+    :set_wedge(id, wedge) =>
+      book.map(trick => if trick.id == id { Trick { ..trick, wedge } } else { trick })
+    :remove_trick(id) => book.filter(trick => trick.id != id)
+    else => book
   }
 }
 

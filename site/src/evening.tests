@@ -23,6 +23,16 @@ test "a step about someone who has gone does nothing" {
   expect party == example.party()
 }
 
+test "a step about one guest leaves the others where they stand" {
+  was = example.party().guests
+  var party = example.party()
+  party.apply(:remove_guest(7))
+  party.apply(:rename_guest(9, "Theo"))
+  party.apply(:invite("Nan", behind_sofa))
+  nan = Guest { id: 11, name: "Nan", spot: behind_sofa }
+  expect party.guests == [was[0], was[2], Guest { ..was[3], name: "Theo" }, was[4], nan]
+}
+
 test "the room and the book fill up" {
   var party = example.party()
   for _ in 0..30 {
