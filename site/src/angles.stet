@@ -12,8 +12,13 @@ pub data Wedge { start: Bearing, width: Width }
 pub type Edge = start | end
 
 pub fn turned(bearing: Bearing, degrees: Int) -> Bearing {
+  claim result == (bearing + degrees).floor_mod(360)
+
   (bearing + degrees.floor_mod(360)) % 360
 }
+
+// Degrees clockwise from one bearing to another, going the short way round.
+fn short_turn(from: Bearing, to: Bearing) -> Int { (to - from + 180).floor_mod(360) - 180 }
 
 pub fn Wedge.middle(self) -> Bearing { turned(@start, @width / 2) }
 pub fn Wedge.end(self) -> Bearing { turned(@start, @width) }
@@ -22,20 +27,58 @@ pub fn Wedge.bearing_of(self, edge: Edge) -> Bearing {
   if edge == :start { @start } else { @end() }
 }
 
-// Swings one edge the short way round to a bearing. It stops at the other edge, so that a slip of
-// the hand can't close the wedge or turn it inside out.
-pub fn Wedge.with_edge_at(self, edge: Edge, bearing: Bearing) -> Wedge {
-  claim result.width > 0
-  claim if edge == :start { result.end() == @end() } else { result.start == @start }
+// Turns one edge clockwise. It stops at the other edge, so that a slip of the hand can't close the
+// wedge or turn it inside out.
+pub fn Wedge.with_edge_turned(self, edge: Edge, degrees: Int) -> Wedge {
+  claim lands_or_stops(self, edge, degrees, result)
 
-  swing = (bearing - @bearing_of(edge) + 180).floor_mod(360) - 180
   match edge {
-    :end => Wedge { start: @start, width: (@width + swing).clamp(1, 360) }
+    :end => Wedge { start: @start, width: (@width + degrees).clamp(1, 360) }
     :start => {
-      width = (@width - swing).clamp(1, 360)
+      width = (@width - degrees).clamp(1, 360)
       Wedge { start: turned(@end(), -width), width }
     }
   }
+}
+
+// The other edge stays put. This one lands where it was sent, unless it meets the other on the way,
+// which leaves a sliver if the wedge was closing, and a full circle if it was opening.
+spec fn lands_or_stops(was: Wedge, edge: Edge, degrees: Int, now: Wedge) -> Bool {
+  other = if edge == :start { Edge.end } else { Edge.start }
+  asked = if edge == :start { was.width - degrees } else { was.width + degrees }
+  if now.bearing_of(other) != was.bearing_of(other) { return false }
+  if asked < 1 { return now.width == 1 }
+  if asked > 360 { return now.width == 360 }
+  now.width == asked and now.bearing_of(edge) == (was.bearing_of(edge) + degrees).floor_mod(360)
+}
+
+// An edge in the hand. The pointer's bearing alone doesn't say which way round it came, so this
+// counts all the degrees that it has swept since it took hold.
+pub type EdgeDrag { original: Wedge, edge: Edge, pointer: Bearing, swept: Int }
+  claim @pointer == turned(@original.bearing_of(@edge), @swept)
+
+pub fn EdgeDrag.new(wedge: Wedge, edge: Edge) -> EdgeDrag {
+  claim result.original == wedge and result.edge == edge and result.swept == 0
+
+  EdgeDrag { original: wedge, edge, pointer: wedge.bearing_of(edge), swept: 0 }
+}
+
+// Gives the wedge as it is once the pointer has moved on, the short way round, to a bearing.
+pub fn EdgeDrag.follow(edit self, pointer: Bearing) -> Wedge {
+  claim @original == old @original and @edge == old @edge and @pointer == pointer
+  claim -180 <= @swept - old @swept < 180
+  claim lands_or_stops(@original, @edge, @swept, result)
+
+  // The wedge never jumps: it opens or closes by no more than the pointer has just moved.
+  claim every shown: Wedge {
+    if lands_or_stops(@original, @edge, old @swept, shown) {
+      (result.width - shown.width).abs() <= (@swept - old @swept).abs()
+    }
+  }
+
+  @swept += short_turn(@pointer, pointer)
+  @pointer = pointer
+  @original.with_edge_turned(@edge, @swept)
 }
 
 // Both edges count as inside, since a glimpse is enough to spoil a trick.

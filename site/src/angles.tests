@@ -24,8 +24,15 @@ test "no width covers nothing, and a full turn covers everything" (start: Bearin
 
 test "an edge swings past straight ahead, but stops at the other edge" {
   wedge = Wedge { start: 10, width: 30 }
-  expect wedge.with_edge_at(:start, 350) == Wedge { start: 350, width: 50 }
-  expect wedge.with_edge_at(:start, 60) == Wedge { start: 39, width: 1 }
-  expect wedge.with_edge_at(:end, 350) == Wedge { start: 10, width: 1 }
-  expect Wedge { start: 10, width: 350 }.with_edge_at(:end, 30) == Wedge { start: 10, width: 360 }
+  expect wedge.with_edge_turned(:start, -20) == Wedge { start: 350, width: 50 }
+  expect wedge.with_edge_turned(:start, 50) == Wedge { start: 39, width: 1 }
+  expect wedge.with_edge_turned(:end, -50) == Wedge { start: 10, width: 1 }
+  expect Wedge { start: 10, width: 350 }.with_edge_turned(:end, 30)
+    == Wedge { start: 10, width: 360 }
+}
+
+test "a wedge that's dragged fully open stays open, however far the pointer goes on" {
+  var drag = EdgeDrag(Wedge { start: 75, width: 55 }, :start)
+  widths = [0, 240, 120, 0, 240, 0, 120, 240].map(pointer => Int(drag.follow(pointer).width))
+  expect widths == [130, 250, 360, 360, 360, 360, 360, 250]
 }

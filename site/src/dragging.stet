@@ -1,11 +1,11 @@
 // Moving things about the plan, by the pointer or by the arrow keys.
-import ./angles { Edge }
+import ./angles { Edge, EdgeDrag }
 import ./geometry { Point, sheet }
 import ./guests { Guest }
 import ./party
 import ./tricks { Trick }
 
-pub type Piece = guest(id: Int) | edge(trick_id: Int, which: Edge)
+pub type Piece = guest(id: Int) | edge(trick_id: Int, drag: EdgeDrag)
 
 // A piece follows the pointer from wherever it was taken hold of, so a press never makes it jump.
 data Grip { pointer: Int, piece: Piece, origin: Point, pressed_at: Point? = none }
@@ -24,18 +24,15 @@ pub fn press(event: PointerEvent) {
 }
 
 pub fn follow(event: PointerEvent) {
-  held = @grip else return
+  edit held = @grip else return
   from = held.pressed_at else return
   if held.pointer != event.id { return }
 
   to = point_under(event)
   target = Point { x: held.origin.x + to.x - from.x, y: held.origin.y + to.y - from.y }
-  match held.piece {
+  match edit held.piece {
     :guest(id) => party.try_out(:move_guest(id, geometry.spot_at(target)))
-    :edge(id, edge) => {
-      wedge = party.current.tricks[party.current.find_trick(id) else return].wedge
-      party.try_out(:set_wedge(id, wedge.with_edge_at(edge, geometry.bearing_of(target))))
-    }
+    :edge(id, drag) => party.try_out(:set_wedge(id, drag.follow(geometry.bearing_of(target))))
   }
 }
 
@@ -65,8 +62,7 @@ pub fn walk(guest: Guest, event: KeyEvent) {
 
 pub fn swing(trick: Trick, edge: Edge, event: KeyEvent) {
   (right, up) = take_arrow(event) else return
-  bearing = angles.turned(trick.wedge.bearing_of(edge), right + up)
-  party.make(:set_wedge(trick.id, trick.wedge.with_edge_at(edge, bearing)))
+  party.make(:set_wedge(trick.id, trick.wedge.with_edge_turned(edge, right + up)))
 }
 
 // How far right and up an arrow key goes. Any other key is left to the browser.

@@ -1,5 +1,5 @@
 // One trick's wedge is picked out on the plan, and has a handle on each edge.
-import ./angles { Edge }
+import ./angles { Edge, EdgeDrag }
 import ./dragging
 import ./geometry
 import ./party
@@ -61,7 +61,7 @@ view Handle(trick: Trick, edge: Edge) {
     aria-valuemax="359"
     aria-valuenow={@bearing}
     aria-valuetext={wording.direction(@bearing)}
-    on.pointerdown={dragging.grab(:edge(trick.id, edge), @point, event)}
+    on.pointerdown={dragging.grab(:edge(trick.id, EdgeDrag(trick.wedge, edge)), @point, event)}
     on.keydown={dragging.swing(trick, edge, event)}
   >
     <circle r="18"/>

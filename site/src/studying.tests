@@ -27,3 +27,19 @@ test "narrowing a chosen wedge by the keys lets its trick back in" {
   tab.press("shift+left")
   expect reasons(tab).is_empty()
 }
+
+test "a handle that's dragged far past the other edge waits there, until it's brought back" {
+  tab = open_tab("/")
+  plan = css(".plan")
+  tab.point_at(plan, 160.9, 135.0)
+  tab.pointer_down()
+
+  // From 130° right, anticlockwise round the front, to 110° left.
+  route = [(300.0, 0.0), (200.0, -200.0), (0.0, -220.0), (-300.0, -100.0), (-300.0, 109.0)]
+  for (x, y) in route { tab.point_at(plan, x, y) }
+  expect tab.texts(css(".ink-0 .exposure")) == ["Shows from 75° right, clockwise to 76° right."]
+
+  for (x, y) in route.reversed() { tab.point_at(plan, x, y) }
+  tab.pointer_up()
+  expect tab.texts(css(".ink-0 .exposure")) == ["Shows from 75° right, clockwise to 90° right."]
+}
