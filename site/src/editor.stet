@@ -96,9 +96,9 @@ view TrickForm(original: Trick) {
 }
 
 fn objection_to(draft: Trick) -> Text? {
-  others = party.current.tricks.filter(other => other.id != draft.id)
+  others = party.current.trick_names(except: draft.id)
   if others.size >= evening.max_tricks { return "The book is full. Tear out another trick first." }
-  names.problem(draft.name, others.map(other => other.name))
+  names.problem(draft.name, others)
 }
 
 fn tidied(draft: Trick) -> Trick {

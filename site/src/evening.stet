@@ -3,6 +3,7 @@ import json { Json }
 import ./angles { Wedge }
 import ./guests { Guest, Spot }
 import ./judging { Entry }
+import ./names
 import ./scoring { Reweighting, Weights }
 import ./tricks { Trick }
 
@@ -23,6 +24,15 @@ pub type Evening {
   claim every at, guest in @guests {
     guest.id < @next_id and every earlier in 0..at { @guests[earlier].id != guest.id }
   }
+  // Each has a name of its own. A saved evening is tested against all these claims as it's read.
+  claim every trick in @tricks {
+    not names.is_blank(trick.name)
+      and not @tricks.any(other => other.id != trick.id and names.are_alike(other.name, trick.name))
+  }
+  claim every guest in @guests {
+    not names.is_blank(guest.name)
+      and not @guests.any(other => other.id != guest.id and names.are_alike(other.name, guest.name))
+  }
 
 pub Evening is Json
 
@@ -41,7 +51,8 @@ pub type Step =
   | set_wedge(id: Int, wedge: Wedge)
   | remove_trick(id: Int)
 
-// Another tab may have removed what a step names, or taken the last place. It then does nothing.
+// Another tab may have removed what a step names, or taken its name or the last place. It then
+// does nothing.
 pub fn Evening.apply(edit self, step: Step) {
   // Nothing that's done to the weights or the guests touches a trick, or its ratings.
   claim if step is :reweigh(_)
@@ -65,19 +76,25 @@ pub fn Evening.apply(edit self, step: Step) {
   match step {
     :reweigh(change) => @weights = @weights.after(change)
     :invite(name, spot) => {
-      if @guests.size == max_guests { return }
+      if @guests.size == max_guests or not names.is_free(name, @guest_names()) { return }
       @guests.push(Guest { id: @next_id, name, spot })
       @next_id += 1
     }
     :move_guest(id, spot) => if @find_guest(id) is some(at) { @guests[at].spot = spot }
-    :rename_guest(id, name) => if @find_guest(id) is some(at) { @guests[at].name = name }
+    :rename_guest(id, name) => {
+      if not names.is_free(name, @guest_names(except: id)) { return }
+      if @find_guest(id) is some(at) { @guests[at].name = name }
+    }
     :remove_guest(id) => @guests.retain(guest => guest.id != id)
     :add_trick(trick) => {
-      if @tricks.size == max_tricks { return }
+      if @tricks.size == max_tricks or not names.is_free(trick.name, @trick_names()) { return }
       @tricks.push(Trick { ..trick, id: @next_id })
       @next_id += 1
     }
-    :revise_trick(trick) => if @find_trick(trick.id) is some(at) { @tricks[at] = trick }
+    :revise_trick(trick) => {
+      if not names.is_free(trick.name, @trick_names(except: trick.id)) { return }
+      if @find_trick(trick.id) is some(at) { @tricks[at] = trick }
+    }
     :set_wedge(id, wedge) => if @find_trick(id) is some(at) { @tricks[at].wedge = wedge }
     :remove_trick(id) => @tricks.retain(trick => trick.id != id)
   }
@@ -90,11 +107,12 @@ spec fn weights_after(evening: Evening, step: Step) -> Weights {
 spec fn guests_after(evening: Evening, step: Step) -> [Guest] {
   present = evening.guests
   match step {
-    :invite(name, spot) if present.size < max_guests =>
-      present + [Guest { id: evening.next_id, name, spot }]
+    :invite(name, spot)
+      if present.size < max_guests and suits_guest(present, evening.next_id, name) =>
+        present + [Guest { id: evening.next_id, name, spot }]
     :move_guest(id, spot) =>
       present.map(guest => if guest.id == id { Guest { ..guest, spot } } else { guest })
-    :rename_guest(id, name) =>
+    :rename_guest(id, name) if suits_guest(present, id, name) =>
       present.map(guest => if guest.id == id { Guest { ..guest, name } } else { guest })
     :remove_guest(id) => present.filter(guest => guest.id != id)
     else => present
@@ -104,14 +122,34 @@ spec fn guests_after(evening: Evening, step: Step) -> [Guest] {
 spec fn tricks_after(evening: Evening, step: Step) -> [Trick] {
   book = evening.tricks
   match step {
-    :add_trick(added) if book.size < max_tricks => book + [Trick { ..added, id: evening.next_id }]
-    :revise_trick(revised) =>
+    :add_trick(added)
+      if book.size < max_tricks and suits_trick(book, evening.next_id, added.name) =>
+        book + [Trick { ..added, id: evening.next_id }]
+    :revise_trick(revised) if suits_trick(book, revised.id, revised.name) =>
       book.map(trick => if trick.id == revised.id { revised } else { trick })
     :set_wedge(id, wedge) =>
       book.map(trick => if trick.id == id { Trick { ..trick, wedge } } else { trick })
     :remove_trick(id) => book.filter(trick => trick.id != id)
     else => book
   }
+}
+
+spec fn suits_guest(present: [Guest], id: Int, name: Str) -> Bool {
+  not names.is_blank(name)
+    and every other in present { other.id == id or not names.are_alike(other.name, name) }
+}
+
+spec fn suits_trick(book: [Trick], id: Int, name: Str) -> Bool {
+  not names.is_blank(name)
+    and every other in book { other.id == id or not names.are_alike(other.name, name) }
+}
+
+pub fn Evening.guest_names(self, except: Int? = none) -> List<Text> {
+  @guests.filter(guest => guest.id != except).map(guest => guest.name)
+}
+
+pub fn Evening.trick_names(self, except: Int? = none) -> List<Text> {
+  @tricks.filter(trick => trick.id != except).map(trick => trick.name)
 }
 
 pub fn Evening.find_guest(self, id: Int) -> Size? { @guests.find_where(guest => guest.id == id) }

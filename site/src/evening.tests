@@ -35,9 +35,9 @@ test "a step about one guest leaves the others where they stand" {
 
 test "the room and the book fill up" {
   var party = example.party()
-  for _ in 0..30 {
-    party.apply(:invite("Neighbor", behind_sofa))
-    party.apply(:add_trick(party.tricks[0]))
+  for number in 0..30 {
+    party.apply(:invite("Neighbor {number}", behind_sofa))
+    party.apply(:add_trick(Trick { ..party.tricks[0], name: "Trick {number}" }))
   }
 
   expect (party.guests.size, party.tricks.size) == (20, 8)
@@ -48,4 +48,21 @@ test "no two tricks or guests ever share an id" (steps: List<Step>) {
   for step in steps { party.apply(step) }
   ids = party.tricks.map(trick => trick.id) + party.guests.map(guest => guest.id)
   expect Set.of(ids).size == ids.size
+}
+
+test "no step gives out a name that's blank or taken" {
+  var party = example.party()
+  (guest, trick) = each(("", ""), ("\u{a0}", "\u{a0}"), (" GRANDMA", "the wedded rings "))
+  party.apply(:invite(guest, behind_sofa))
+  party.apply(:rename_guest(6, guest))
+  party.apply(:add_trick(Trick { ..party.tricks[0], name: trick }))
+  party.apply(:revise_trick(Trick { ..party.tricks[0], name: trick }))
+  expect party == example.party()
+}
+
+test "a name isn't taken from its own bearer" {
+  var party = example.party()
+  party.apply(:rename_guest(7, "GRANDMA"))
+  party.apply(:revise_trick(Trick { ..party.tricks[2], name: "The wedded rings" }))
+  expect (party.guests[1].name, party.tricks[2].name) == ("GRANDMA", "The wedded rings")
 }

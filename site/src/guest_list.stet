@@ -18,7 +18,7 @@ pub view GuestList(on.close) {
   var problem: Text? = none
 
   fn invite() {
-    @problem = names.problem(@name, party.current.guests.map(guest => guest.name))
+    @problem = names.problem(@name, party.current.guest_names())
     if @problem is not none { return }
     spot = geometry.free_spot(party.current.guests.map(guest => guest.spot))
     party.make(:invite(unicode.trim(@name), spot))
@@ -69,8 +69,7 @@ view GuestRow(guest: Guest) {
   live seen = party.current.tricks.filter(trick => judging.can_see(guest, trick))
 
   fn rename(typed: Str) {
-    others = party.current.guests.filter(other => other.id != guest.id)
-    @problem = names.problem(typed, others.map(other => other.name))
+    @problem = names.problem(typed, party.current.guest_names(except: guest.id))
     if @problem is none { party.make(:rename_guest(guest.id, unicode.trim(typed))) }
   }
 

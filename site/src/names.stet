@@ -1,11 +1,31 @@
 // The page's sentences refer to guests and tricks by name, so each needs one of its own.
 import unicode
 
+// These two test whatever text was saved, so they mustn't panic.
+pub fn is_blank(name: Str) -> Bool {
+  claim never panics
+
+  unicode.trim(name).is_empty()
+}
+
+pub fn are_alike(one: Str, other: Str) -> Bool {
+  claim never panics
+
+  unicode.name_key(one) == unicode.name_key(other)
+}
+
+pub fn is_free(name: Str, taken: [Text]) -> Bool {
+  not is_blank(name) and not taken.any(other => are_alike(other, name))
+}
+
 // What's wrong with a name that was typed, if anything.
 pub fn problem(typed: Str, taken: [Text]) -> Text? {
+  // A form objects to just the names that an evening would refuse, so none is dropped in silence.
+  claim (result is none) == is_free(unicode.trim(typed), taken)
+
   name = unicode.trim(typed)
-  if name.is_empty() { return "A name is needed." }
-  clash = try taken.first_where(other => unicode.name_key(other) == unicode.name_key(name))
+  if is_blank(name) { return "A name is needed." }
+  clash = try taken.first_where(other => are_alike(other, name))
   "The name “{clash}” is taken."
 }
 

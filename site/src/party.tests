@@ -20,11 +20,37 @@ test "a save that breaks the rules is set aside, and the page says so" {
   tab = open_tab("/")
   tab.type("Weight of Surprise", "10")
   text = tab.stored(:local, "evening") else panic("nothing was saved")
-  (sound, damaged) = each((`"surprise":10`, `"surprise":11`), (`"id":2`, `"id":1`), (`{`, `[`))
+  (sound, damaged) = each(
+    (`"surprise":10`, `"surprise":11`),
+    (`"id":2`, `"id":1`),
+    (`{`, `[`),
+    ("Aunt Bea", "Grandma"),
+    ("Aunt Bea", " grandma"),
+    ("Aunt Bea", " "),
+    ("The Restless Queen", ""),
+    ("The Restless Queen", "THE WEDDED RINGS"),
+  )
   tab.store(:local, "evening", text.replace(sound, damaged))
   tab.reload()
   expect tab.has_text(role(:alert), "couldn’t be read")
   expect totals(tab) == ["72", "70", "65", "57", "63"]
+}
+
+// This is cut from a save by the first release. Uncle Ray is against the back wall, and a trick has
+// a guest's name.
+const early_save = `{"tricks":[{"id":11,"name":"Grandma","effect":"","secret":"","figure":"hat",`
+  + `"ratings":{"surprise":3,"reliability":3,"reset":3,"pocket":3},`
+  + `"wedge":{"start":135,"width":0}}],`
+  + `"guests":[{"id":6,"name":"Uncle Ray","spot":{"bearing":180,"distance":98}},`
+  + `{"id":7,"name":"Grandma","spot":{"bearing":318,"distance":245}}],`
+  + `"weights":{"surprise":8,"reliability":5,"reset":2,"pocket":3},"next_id":12}`
+
+test "an evening that the first release saved still loads" {
+  tab = open_blank_tab()
+  tab.store(:local, "evening", early_save)
+  tab.visit("/")
+  expect tab.count(role(:alert)) == 0
+  expect winner(tab) == "Grandma" and totals(tab) == ["54"]
 }
 
 test "the page still works when nothing can be saved" {
