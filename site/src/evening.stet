@@ -1,6 +1,7 @@
 // All that the magician has set down about one party, and the steps by which he can change it.
 import json { Json }
 import ./angles { Wedge }
+import ./geometry
 import ./guests { Guest, Spot }
 import ./judging { Entry }
 import ./names
@@ -11,20 +12,21 @@ import ./tricks { Trick }
 pub const max_tricks = 8
 pub const max_guests = 20
 
-// Tricks and guests draw their ids from one counter, and no two tricks or two guests share one.
+// A saved evening is tested against these claims as it's read, and set aside if it breaks one.
 pub type Evening {
   pub readonly tricks: List<Trick>,
   pub readonly guests: List<Guest>,
   pub readonly weights: Weights,
   pub readonly next_id: Int,
 } where tricks.size <= max_tricks and guests.size <= max_guests
+  // Tricks and guests draw their ids from one counter, and no two tricks or two guests share one.
   claim every at, trick in @tricks {
     trick.id < @next_id and every earlier in 0..at { @tricks[earlier].id != trick.id }
   }
   claim every at, guest in @guests {
     guest.id < @next_id and every earlier in 0..at { @guests[earlier].id != guest.id }
   }
-  // Each has a name of its own. A saved evening is tested against all these claims as it's read.
+  // Each has a name of its own.
   claim every trick in @tricks {
     not names.is_blank(trick.name)
       and not @tricks.any(other => other.id != trick.id and names.are_alike(other.name, trick.name))
@@ -33,6 +35,8 @@ pub type Evening {
     not names.is_blank(guest.name)
       and not @guests.any(other => other.id != guest.id and names.are_alike(other.name, guest.name))
   }
+  // Nobody rules a trick out from beyond the walls.
+  claim every guest in @guests { geometry.is_indoors(guest.spot) }
 
 pub Evening is Json
 
@@ -52,7 +56,7 @@ pub type Step =
   | remove_trick(id: Int)
 
 // Another tab may have removed what a step names, or taken its name or the last place. It then
-// does nothing.
+// does nothing, and nor does one that would put a guest outdoors.
 pub fn Evening.apply(edit self, step: Step) {
   // Nothing that's done to the weights or the guests touches a trick, or its ratings.
   claim if step is :reweigh(_)
@@ -77,10 +81,14 @@ pub fn Evening.apply(edit self, step: Step) {
     :reweigh(change) => @weights = @weights.after(change)
     :invite(name, spot) => {
       if @guests.size == max_guests or not names.is_free(name, @guest_names()) { return }
+      if not geometry.is_indoors(spot) { return }
       @guests.push(Guest { id: @next_id, name, spot })
       @next_id += 1
     }
-    :move_guest(id, spot) => if @find_guest(id) is some(at) { @guests[at].spot = spot }
+    :move_guest(id, spot) => {
+      if not geometry.is_indoors(spot) { return }
+      if @find_guest(id) is some(at) { @guests[at].spot = spot }
+    }
     :rename_guest(id, name) => {
       if not names.is_free(name, @guest_names(except: id)) { return }
       if @find_guest(id) is some(at) { @guests[at].name = name }
@@ -108,9 +116,11 @@ spec fn guests_after(evening: Evening, step: Step) -> [Guest] {
   present = evening.guests
   match step {
     :invite(name, spot)
-      if present.size < max_guests and suits_guest(present, evening.next_id, name) =>
-        present + [Guest { id: evening.next_id, name, spot }]
-    :move_guest(id, spot) =>
+      if present.size < max_guests
+        and geometry.is_indoors(spot)
+        and suits_guest(present, evening.next_id, name) =>
+          present + [Guest { id: evening.next_id, name, spot }]
+    :move_guest(id, spot) if geometry.is_indoors(spot) =>
       present.map(guest => if guest.id == id { Guest { ..guest, spot } } else { guest })
     :rename_guest(id, name) if suits_guest(present, id, name) =>
       present.map(guest => if guest.id == id { Guest { ..guest, name } } else { guest })

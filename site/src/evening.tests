@@ -66,3 +66,11 @@ test "a name isn't taken from its own bearer" {
   party.apply(:revise_trick(Trick { ..party.tricks[2], name: "The wedded rings" }))
   expect (party.guests[1].name, party.tricks[2].name) == ("GRANDMA", "The wedded rings")
 }
+
+test "no step puts a guest beyond the wall" {
+  var party = example.party()
+  garden = Spot { bearing: 180, distance: 400 }
+  party.apply(:invite("Gardener", garden))
+  party.apply(:move_guest(6, garden))
+  expect party == example.party()
+}

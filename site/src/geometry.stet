@@ -1,7 +1,7 @@
 // Turns bearings into points on the plan, and back. The plan is in centimeters, with the magician
 // at its origin and facing up the page, so that his left is the reader's left.
 import ./angles { Bearing }
-import ./guests { Spot }
+import ./guests { Distance, Spot }
 
 pub data Point { x: F64, y: F64 }
 
@@ -13,6 +13,12 @@ pub const walls = Bounds { ahead: 240.0, aside: 320.0, behind: 135.0 }
 
 // Guests keep far enough from the walls to leave room for their names.
 const standing_room = Bounds { ahead: 212.0, aside: 285.0, behind: 98.0 }
+
+// How far away a guest may stand at each bearing. It's worked out by the build, so that browsers
+// whose sines differ a little still agree on which saved guests are indoors.
+const farthest: List<Distance> = List.filled_by(360, bearing => {
+  standing_room.reach(bearing).round().to_int_clamped(guests.min_distance, guests.max_distance)
+})
 
 pub fn Point.rounded(self) -> Point { Point { x: @x.round_to(1), y: @y.round_to(1) } }
 
@@ -39,10 +45,14 @@ pub fn bearing_of(point: Point) -> Bearing {
   angles.turned(0, point.x.atan2(-point.y).to_degrees().round().to_int_clamped(-180, 180))
 }
 
+pub fn is_indoors(spot: Spot) -> Bool { spot.distance <= farthest[spot.bearing] }
+
 // The walls can shorten the distance but never change the bearing, which is all that's judged.
 pub fn indoors(bearing: Bearing, distance: F64) -> Spot {
-  allowed = min(distance, standing_room.reach(bearing)).round()
-  Spot { bearing, distance: allowed.to_int_clamped(guests.min_distance, guests.max_distance) }
+  claim result.bearing == bearing and is_indoors(result)
+
+  wanted = distance.round().to_int_clamped(guests.min_distance, guests.max_distance)
+  Spot { bearing, distance: min(wanted, farthest[bearing]) }
 }
 
 pub fn spot_at(point: Point) -> Spot { indoors(bearing_of(point), point.x.hypot(point.y)) }

@@ -29,3 +29,12 @@ test "a full room of newcomers stand in front of him, and not on each other" {
     taken.push(spot)
   }
 }
+
+// A smaller room would make evenings unreadable that people have already saved.
+test "wherever the first release let a guest stand is still indoors" {
+  first_room = Bounds { ahead: 212.0, aside: 285.0, behind: 98.0 }
+  for bearing in 0..360 {
+    distance = first_room.reach(bearing).round().to_int_clamped(50, 400)
+    expect is_indoors(Spot { bearing, distance })
+  }
+}

@@ -29,6 +29,8 @@ test "a save that breaks the rules is set aside, and the page says so" {
     ("Aunt Bea", " "),
     ("The Restless Queen", ""),
     ("The Restless Queen", "THE WEDDED RINGS"),
+    (`"bearing":55,"distance":190`, `"bearing":180,"distance":400`),
+    (`"bearing":55,"distance":190`, `"bearing":180,"distance":99`),
   )
   tab.store(:local, "evening", text.replace(sound, damaged))
   tab.reload()
