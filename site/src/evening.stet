@@ -26,6 +26,8 @@ pub type Evening {
   claim every at, guest in @guests {
     guest.id < @next_id and every earlier in 0..at { @guests[earlier].id != guest.id }
   }
+  // An id of 0 marks a trick that isn't in the book yet, so none that's in it may have that.
+  claim @next_id > 0 and every trick in @tricks { trick.id > 0 }
   // Each has a name of its own.
   claim every trick in @tricks {
     not names.is_blank(trick.name)

@@ -23,6 +23,7 @@ test "a save that breaks the rules is set aside, and the page says so" {
   (sound, damaged) = each(
     (`"surprise":10`, `"surprise":11`),
     (`"id":2`, `"id":1`),
+    (`"id":2,`, ""),
     (`{`, `[`),
     ("Aunt Bea", "Grandma"),
     ("Aunt Bea", " grandma"),
