@@ -106,6 +106,13 @@ pub fn Verdict.winner(self) -> Size? {
   }
 }
 
+pub spec fn Upset.change(self) -> Reweighting? {
+  match self {
+    :wins(change) | :passes_winner(change) => change
+    :out_of_reach => none
+  }
+}
+
 spec fn would_pass(entry: Entry, other: Entry, weights: Weights) -> Bool {
   scoring.total(entry.trick.ratings, weights) > scoring.total(other.trick.ratings, weights)
 }

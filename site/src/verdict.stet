@@ -41,7 +41,7 @@ view NoWinner() {
 }
 
 view Advice() {
-  advice = wording.advice(party.entries, party.current.weights) else return
+  advice = wording.advice(party.current) else return
 
   <p class="advice">{advice.sentence}</p>
   if advice.change is some(change) {

@@ -1,5 +1,6 @@
 // The sentences in which the page explains itself.
 import ./angles { Bearing, Wedge }
+import ./evening { Evening }
 import ./guests { Spot }
 import ./judging { Entry }
 import ./scoring { Criterion, Rating, Reweighting, Weights }
@@ -73,13 +74,58 @@ pub fn deficit(entry: Entry, winner: Entry) -> Text {
   if gap == 0 { "Level on points." } else { "{gap.with_noun("point", "points")} behind." }
 }
 
-pub fn advice(entries: [Entry], weights: Weights) -> Advice? {
+pub fn advice(evening: Evening) -> Advice? {
+  spec verdict = judging.decide(evening.entries())
+  claim (result is none) == (verdict is :no_winner)
+  claim if verdict is :unopposed(_) { result?.change is none }
+  claim if verdict is :contested(winner, runner_up) {
+    result is some(given) and is_about(given, evening.entries(), winner, runner_up, evening.weights)
+  }
+
+  // Whatever it offers really does put the runner-up ahead of the winner.
+  claim if result?.change is some(change) {
+    verdict is :contested(winner, runner_up)
+      and scoring.total(evening.tricks[runner_up].ratings, evening.weights.after(change))
+        > scoring.total(evening.tricks[winner].ratings, evening.weights.after(change))
+  }
+
+  entries = evening.entries()
   match judging.decide(entries) {
     :no_winner => none
     :unopposed(_) => Advice {
       sentence: "It is the only trick standing, so no weight can unseat it.",
     }
-    :contested(winner, runner_up) => contest_advice(entries, winner, runner_up, weights)
+    :contested(winner, runner_up) => contest_advice(entries, winner, runner_up, evening.weights)
+  }
+}
+
+// The change is the one that's found for these two, and the sentence opens with that same change
+// and the runner-up's name.
+spec fn is_about(
+  given: Advice,
+  entries: [Entry],
+  winner: Size,
+  runner_up: Size,
+  weights: Weights,
+) -> Bool {
+  given.change == judging.find_upset(entries, winner, runner_up, weights).change()
+    and if given.change is some(change) {
+      given.sentence.starts_with(
+        "{instruction(change, weights)}, and {entries[runner_up].trick.name} "
+      )
+    } else {
+      given.sentence
+        == "No single change of weight would put {entries[runner_up].trick.name} ahead."
+    }
+}
+
+// Advice would mislead him if he took it, and the same trick still won.
+pub proof fn taking_the_advice_unseats_the_winner(evening: Evening, tried: Evening) {
+  require tried.tricks == evening.tricks and tried.guests == evening.guests
+
+  claim if advice(evening)?.change is some(change)
+      and tried.weights == evening.weights.after(change) {
+    judging.decide(tried.entries()).winner() != judging.decide(evening.entries()).winner()
   }
 }
 

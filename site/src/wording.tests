@@ -1,4 +1,3 @@
-import ./evening { Evening }
 import ./example
 import ./guests { Spot }
 import ./scoring { Ratings }
@@ -12,7 +11,7 @@ fn advice_for(rows: [(Rating, Rating)]) -> Text? {
     party.apply(:add_trick(Trick { ..example.party().tricks[at], ratings }))
   }
 
-  advice(party.entries(), party.weights)?.sentence
+  advice(party)?.sentence
 }
 
 test "the advice names the change, and the totals that it would give" {
