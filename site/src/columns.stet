@@ -3,23 +3,10 @@ import icons { Icon }
 import ./editor
 import ./engravings { Engraving }
 import ./evening
-import ./judging { Entry, Verdict }
 import ./party
+import ./placings { Placing }
 import ./scoring { Part }
 import ./wording
-
-table Standing | label: Str {
-  winner       | "Tonight’s trick"
-  runner_up    | "Runner-up"
-  safe         | "In the running"
-  ruled_out    | "Ruled out"
-}
-
-fn standing_of(entry: Entry, position: Size, verdict: Verdict) -> Standing {
-  if entry.is_ruled_out() { return :ruled_out }
-  if verdict.winner() == position { return :winner }
-  if verdict is :contested(_, second) and second == position { :runner_up } else { :safe }
-}
 
 pub view Columns() {
   live is_full = party.entries.size >= evening.max_tricks
@@ -38,26 +25,26 @@ pub view Columns() {
       <p class="aside blank-page">"These pages are waiting for your first trick."</p>
     }
     <div class="entries" tabindex="-1">
-      for position, entry in party.entries key entry.trick.id {
-        <Column entry={entry} position={position}/>
+      for position, placing in placings.of(party.current) key placing.entry.trick.id {
+        <Column placing={placing} position={position}/>
       }
     </div>
   </section>
 }
 
-view Column(entry: Entry, position: Size) {
-  live standing = standing_of(entry, position, party.verdict)
+view Column(placing: Placing, position: Size) {
+  (entry, standing) = (placing.entry, placing.standing)
 
-  <article class="entry ink-{position} is-{@standing.name}" aria-label={entry.trick.name}>
+  <article class="entry ink-{position} is-{standing.name}" aria-label={entry.trick.name}>
     <header>
       <p class="caps numeral">"No. {wording.numeral(position)}"</p>
       <h3>{entry.trick.name}</h3>
     </header>
     <div class="judgment">
-      <p class="caps standing">{@standing.label}</p>
-      if entry.is_ruled_out() {
-        <p class="reason">{wording.reason(entry)}</p>
-      } else if @standing == :winner {
+      <p class="caps standing">{standing.label}</p>
+      if placing.reason is some(reason) {
+        <p class="reason">{reason}</p>
+      } else if standing == :winner {
         <p class="aside gap">"The best that nobody can see through."</p>
       } else if party.verdict.winner() is some(winner) {
         <p class="aside gap">{wording.deficit(entry, party.entries[winner])}</p>

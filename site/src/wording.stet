@@ -21,6 +21,8 @@ pub fn rating_phrase(criterion: Criterion, rating: Rating) -> Text {
 
 // As in "Ann, Bob and Cy".
 pub fn listed(names: [Text]) -> Text {
+  claim every name in names { result.contains(name) }
+
   if names.size < 2 { return names.join("") }
   last = names.size - 1
   "{names[..last].join(", ")} and {names[last]}"
@@ -55,6 +57,9 @@ pub fn exposure(wedge: Wedge) -> Text {
 
 // Why a trick is ruled out.
 pub fn reason(entry: Entry) -> Text {
+  claim every guest in entry.witnesses { result.contains(guest.name) }
+  claim result.starts_with("{listed(entry.witnesses.map(guest => guest.name))} would see ")
+
   written = entry.trick.secret.strip_suffix(".") else entry.trick.secret
   secret = if written.is_blank() { "how it is done" } else { written }
   "{listed(entry.witnesses.map(guest => guest.name))} would see {secret}."

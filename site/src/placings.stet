@@ -1,0 +1,48 @@
+// How each trick's column is marked.
+import ./evening { Evening }
+import ./judging { Entry, Verdict }
+import ./wording
+
+pub table Standing | label: Str {
+  winner           | "Tonight’s trick"
+  runner_up        | "Runner-up"
+  safe             | "In the running"
+  ruled_out        | "Ruled out"
+}
+
+pub data Placing { entry: Entry, standing: Standing, reason: Text? }
+
+pub fn of(evening: Evening) -> List<Placing> {
+  claim result.map(placing => placing.entry) == evening.entries()
+
+  // A column says "Ruled out", and gives its reason, exactly when a guest is in its wedge.
+  claim every at, placing in result {
+    if any guest in evening.guests { evening.tricks[at].wedge.covers(guest.spot.bearing) } {
+      placing.standing.label == "Ruled out" and placing.reason == wording.reason(placing.entry)
+    } else {
+      placing.standing.label != "Ruled out" and placing.reason is none
+    }
+  }
+
+  spec decided = judging.decide(evening.entries())
+  claim every at, placing in result {
+    (placing.standing == :winner) == (decided.winner() == at)
+      and (placing.standing == :runner_up) == (decided is :contested(_, second) and second == at)
+  }
+
+  entries = evening.entries()
+  verdict = judging.decide(entries)
+  var placings = List<Placing>()
+  for position, entry in entries {
+    reason: Text? = if entry.is_ruled_out() { wording.reason(entry) } else { none }
+    placings.push(Placing { entry, standing: standing_of(entry, position, verdict), reason })
+  }
+
+  placings
+}
+
+fn standing_of(entry: Entry, position: Size, verdict: Verdict) -> Standing {
+  if entry.is_ruled_out() { return :ruled_out }
+  if verdict.winner() == position { return :winner }
+  if verdict is :contested(_, second) and second == position { :runner_up } else { :safe }
+}
