@@ -10,6 +10,19 @@ import ./party
 import ./room { Room }
 import ./sliders { Sliders }
 import ./verdict { Verdict }
+import ./wording
+
+// Only a trick's form, Undo, Redo and restoring the example can alter a rating. Any other handler,
+// even one that's added later, can only change the evening by party.save_adjustment.
+claim never uses Storage.set except [party.save_adjustment, party.write_in_book, run, offer_example]
+claim never uses party.write_in_book except [editor.TrickForm]
+
+// Apart from the sliders, the only change of weight that's made is the one that the advice gave.
+claim before party.make(step) {
+  if step is :reweigh(change) {
+    any wording.advice(_) returned given { given?.change == change }
+  }
+}
 
 type Shortcut = undo | redo
 

@@ -57,6 +57,18 @@ pub type Step =
   | set_wedge(id: Int, wedge: Wedge)
   | remove_trick(id: Int)
 
+// All but the steps that write in the book, which only a trick's form may take.
+pub fn Step.is_adjustment(self) -> Bool {
+  self is not :add_trick(_) | :revise_trick(_) | :remove_trick(_)
+}
+
+// The same tricks, in the same order, each with the ratings that it had.
+pub spec fn keeps_ratings(was: Evening, now: Evening) -> Bool {
+  now.tricks.size == was.tricks.size and every at, trick in now.tricks {
+    trick.id == was.tricks[at].id and trick.ratings == was.tricks[at].ratings
+  }
+}
+
 // Another tab may have removed what a step names, or taken its name or the last place. It then
 // does nothing, and nor does one that would put a guest outdoors.
 pub fn Evening.apply(edit self, step: Step) {
@@ -108,6 +120,13 @@ pub fn Evening.apply(edit self, step: Step) {
     :set_wedge(id, wedge) => if @find_trick(id) is some(at) { @tricks[at].wedge = wedge }
     :remove_trick(id) => @tricks.retain(trick => trick.id != id)
   }
+}
+
+pub fn Evening.adjust(edit self, step: Step) {
+  proved require step.is_adjustment()
+  claim keeps_ratings(old self, self)
+
+  @apply(step)
 }
 
 spec fn weights_after(evening: Evening, step: Step) -> Weights {

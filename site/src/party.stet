@@ -6,6 +6,8 @@ import ./example
 import ./judging
 import ./scoring { Reweighting }
 
+type Drag = Step where it is :move_guest(_, _) | :set_wedge(_, _)
+
 // Undo would erase another tab's work, so the history is forgotten when one saves.
 live saved = storage.slot("evening", example.party(), on.outside_change: forget_history())
 
@@ -17,19 +19,39 @@ pub live can_undo = @history.can_undo()
 pub live can_redo = @history.can_redo()
 
 // A drag that's under way shows everywhere on the page, but isn't kept until it's let go.
-var trial: Step? = none
+var trial: Drag? = none
 
 pub live current = with_trial(@saved.value, @trial)
 pub live entries = @current.entries()
 pub live verdict = judging.decide(@entries)
 pub live favorite = judging.favorite(@entries)
 
-fn with_trial(take base: Evening, step: Step?) -> Evening {
-  if step is some(tried) { base.apply(tried) }
+fn with_trial(take base: Evening, step: Drag?) -> Evening {
+  claim evening.keeps_ratings(old base, result)
+
+  if step is some(tried) { base.adjust(tried) }
   base
 }
 
+// Every slide, drag and arrow key is saved here. The claims in app.stet leave them no other way.
+fn save_adjustment(step: Step) {
+  proved require step.is_adjustment()
+
+  // The example stands in while nothing has been saved.
+  claim never uses Evening.apply except [Evening.adjust, example.party]
+
+  @saved.change(it => it.adjust(step))
+}
+
 pub fn make(step: Step) {
+  proved require step.is_adjustment()
+
+  before = copy @saved.value
+  save_adjustment(step)
+  remember(before)
+}
+
+pub fn write_in_book(step: Step) {
   before = copy @saved.value
   @saved.change(it => it.apply(step))
   remember(before)
@@ -38,7 +60,7 @@ pub fn make(step: Step) {
 // All the notches of one slide are undone together.
 pub fn slide(change: Reweighting) {
   before = copy @saved.value
-  @saved.change(it => it.apply(:reweigh(change)))
+  save_adjustment(:reweigh(change))
   if not @is_sliding { @history.record(before) }
   @is_sliding = true
 }
@@ -51,7 +73,12 @@ pub fn restore_example() {
   remember(before)
 }
 
-pub fn try_out(step: Step) { @trial = step }
+pub fn try_out(step: Step) {
+  proved require step is :move_guest(_, _) | :set_wedge(_, _)
+
+  @trial = step
+}
+
 pub fn drop_trial() { @trial = none }
 pub fn keep_trial() { make(@trial.take() else return) }
 
