@@ -1,4 +1,5 @@
 import test_tabs { css, open_tab }
+import ./model { Action, Model }
 import ./reading { totals, winner }
 
 with test_tabs
@@ -59,6 +60,18 @@ test "restoring the example asks first, and can be undone" {
   expect tab.value("Weight of Surprise") == "8"
   tab.click("Undo")
   expect tab.value("Weight of Surprise") == "1"
+}
+
+type Actions = List<Action> where it.size <= 8
+
+test "the page agrees with a plain model, whatever he does" (actions: Actions) {
+  set_time_limit(120s)
+  tab = open_tab("/")
+  var plain = Model()
+  for action in actions {
+    plain.act(tab, action)
+    plain.expect_shown(tab)
+  }
 }
 
 test "the page survives being used at random" {

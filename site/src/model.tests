@@ -1,0 +1,172 @@
+// A plain model of the page, written from the brief. It calls none of the page's own rules.
+import test_tabs { BrowserTab, css }
+import ./example
+import ./reading { reasons, standings, totals, winner }
+
+const criteria = ["Surprise", "Reliability", "Reset time", "Pocket space"]
+
+table Arrow | press: Str    | across: Int | upward: Int {
+  left      | "left"        | -5          | 0
+  right     | "right"       | 5           | 0
+  up        | "up"          | 0           | 5
+  down      | "down"        | 0           | -5
+  nudge     | "shift+right" | 1           | 0
+  browsers  | "ctrl+left"   | 0           | 0
+}
+
+// Each of these picks from a list, going round it if the list is shorter.
+type Pick = Int where 0 <= it < 5
+type Presses = Int where 1 <= it <= 12
+type Notch = Int where 0 <= it <= 10
+
+pub type Action =
+  | slide(criterion: Pick, to: Notch)
+  | walk(guest: Pick, arrow: Arrow, presses: Presses)
+  | swing(trick: Pick, is_start: Bool, arrow: Arrow, presses: Presses)
+  | rate(trick: Pick, criterion: Pick, stars: Pick)
+  | tear_out(trick: Pick)
+  | send_home(guest: Pick)
+  | take_advice
+  | reload
+
+data ModelTrick { name: Text, ratings: List<Int>, start: Int, width: Int }
+data ModelGuest { name: Text, bearing: Int }
+
+pub type Model { tricks: List<ModelTrick>, guests: List<ModelGuest>, weights: List<Int> }
+
+pub fn Model.new() -> Model {
+  party = example.party()
+  tricks = party.tricks.map(trick => {
+    rated = trick.ratings
+    ratings: List<Int> = [rated.surprise, rated.reliability, rated.reset, rated.pocket]
+    ModelTrick { name: trick.name, ratings, start: trick.wedge.start, width: trick.wedge.width }
+  })
+
+  guests = party.guests.map(guest => ModelGuest { name: guest.name, bearing: guest.spot.bearing })
+  Model { tricks, guests, weights: [8, 5, 2, 3] }
+}
+
+// Does the same thing on the page and in the model.
+pub fn Model.act(edit self, tab: BrowserTab, action: Action) {
+  match action {
+    :slide(criterion, to) => {
+      tab.type("Weight of {criteria[criterion % 4]}", "{to}")
+      @weights[criterion % 4] = to
+    }
+    :walk(pick, arrow, presses) => if not @guests.is_empty() {
+      edit guest = @guests[pick % @guests.size]
+      for _ in 0..presses { tab.press_in(guest.name, arrow.press) }
+      guest.bearing = (guest.bearing + presses * arrow.across).floor_mod(360)
+    }
+    :swing(pick, is_start, arrow, presses) => if not @tricks.is_empty() {
+      at = pick % @tricks.size
+      tab.click(css(".chooser .ink-{at}"))
+      for _ in 0..presses {
+        tab.press_in(if is_start { "Wedge’s start" } else { "Wedge’s end" }, arrow.press)
+      }
+
+      edit trick = @tricks[at]
+      trick.swing(is_start, presses * (arrow.across + arrow.upward))
+      expect tab.attribute("Wedge’s start", "aria-valuenow") == "{trick.start}"
+      expect tab.attribute("Wedge’s end", "aria-valuenow") == "{(trick.start + trick.width) % 360}"
+    }
+    :rate(pick, criterion, stars) => if not @tricks.is_empty() {
+      edit trick = @tricks[pick % @tricks.size]
+      tab.click("Revise {trick.name}")
+      tab.type("Rating for {criteria[criterion % 4]}", "{stars + 1}")
+      tab.click("Save")
+      trick.ratings[criterion % 4] = stars + 1
+    }
+    :tear_out(pick) => if not @tricks.is_empty() {
+      tab.click("Revise {@tricks.remove(pick % @tricks.size).name}")
+      tab.click("Tear it out")
+    }
+    :send_home(pick) => if not @guests.is_empty() {
+      tab.click("Guest list")
+      tab.click("Send {@guests.remove(pick % @guests.size).name} home")
+      tab.click("Done")
+    }
+    :take_advice => if @advised_weights() is some(weights) {
+      tab.click("Try that weight")
+      @weights = weights
+    }
+    :reload => tab.reload()
+  }
+}
+
+pub fn Model.expect_shown(self, tab: BrowserTab) {
+  sums = @tricks.flat_map(trick => List.filled_by(4, at => {
+    "{trick.ratings[at]} × {@weights[at]} = {trick.ratings[at] * @weights[at]}"
+  }))
+
+  expect tab.texts(css(".working")) == sums
+  expect totals(tab) == @tricks.map(trick => "{trick.total(@weights)}")
+
+  ranking = @ranking()
+  expect winner(tab) == (ranking.first()?.name else "Nothing, as yet")
+  expect standings(tab) == @tricks.map(trick => mark(ranking.find(trick)))
+  expect tab.is_visible("Try that weight") == (@advised_weights() is not none)
+
+  (ruled_out, given) = (@tricks.filter(trick => not ranking.has(trick)), reasons(tab))
+  expect given.size == ruled_out.size
+  for guest in @guests {
+    expect tab.attribute(guest.name, "aria-valuenow") == "{guest.bearing}"
+    for at, trick in ruled_out {
+      expect given[at].contains(guest.name) == trick.shows_to(guest)
+    }
+  }
+}
+
+fn mark(rank: Size?) -> Text {
+  match rank {
+    some(0) => "Tonight’s trick"
+    some(1) => "Runner-up"
+    some(_) => "In the running"
+    none => "Ruled out"
+  }
+}
+
+fn ModelTrick.total(self, weights: [Int]) -> Int {
+  List.filled_by(4, at => @ratings[at] * weights[at]).sum()
+}
+
+fn ModelTrick.shows_to(self, guest: ModelGuest) -> Bool {
+  List.filled_by(@width + 1, degrees => (@start + degrees) % 360).has(guest.bearing)
+}
+
+// Goes a degree at a time, until the other edge is in the way.
+fn ModelTrick.swing(edit self, is_start: Bool, degrees: Int) {
+  step = degrees.clamp(-1, 1)
+  for _ in 0..degrees.abs() {
+    width = if is_start { @width - step } else { @width + step }
+    if width < 1 or width > 360 { return }
+    @width = width
+    if is_start { @start = (@start + step).floor_mod(360) }
+  }
+}
+
+// The safe tricks, best first.
+fn Model.ranking(self) -> List<ModelTrick> {
+  @tricks
+    .filter(trick => not @guests.any(guest => trick.shows_to(guest)))
+    .sorted_by(trick => -trick.total(@weights))
+}
+
+fn Model.advised_weights(self) -> List<Int>? {
+  ranking = @ranking()
+  second = try ranking.get(1)
+  for rivals in [ranking.filter(trick => trick != second), [ranking[0]]] {
+    for notches in 1..=10 {
+      for at in 0..4 {
+        for weight in [@weights[at] - notches, @weights[at] + notches] {
+          var weights = copy @weights
+          weights[at] = weight
+          is_ahead = rivals.all(rival => second.total(weights) > rival.total(weights))
+          if 0 <= weight <= 10 and is_ahead { return weights }
+        }
+      }
+    }
+  }
+
+  none
+}
