@@ -39,6 +39,54 @@ MISTAKES = [
     Mistake("the advice names a third trick that's ruled out", "wording.stet",
             " and not entries[at].is_ruled_out()", "",
             "verdict.tests", "the third trick that the sentence names"),
+    Mistake("a guest jumps sideways to the pointer", "dragging.stet",
+            "held.origin.x + to.x - from.x", "to.x",
+            "room.tests", "a guest who's held by the shoulder"),
+    Mistake("Down takes a guest farther", "dragging.stet",
+            "(0, -size)", "(0, size)",
+            "room.tests", "Down brings a guest nearer"),
+    Mistake("Redo has the wrong keys", "app.stet",
+            "mod+shift+z", "mod+shift+q",
+            "room.tests", "Down brings a guest nearer"),
+    Mistake("no change is a step to undo", "party.stet",
+            "if before != @saved.value { @history.record(before) }", "@history.record(before)",
+            "room.tests", "Down brings a guest nearer"),
+    Mistake("Undo leaves a drag under way", "app.stet",
+            "  dragging.cancel()\n  match", "  match",
+            "room.tests", "a drag that's called off"),
+    Mistake("a drag is saved before it's let go", "party.stet",
+            "@saved.change(it => it.adjust(step))",
+            "var was = copy @current\n  was.adjust(step)\n  @saved.set(was)",
+            "room.tests", "a drag that's called off"),
+    Mistake("a guest's own name counts as taken", "guest_list.stet",
+            "guest_names(except: guest.id)", "guest_names()",
+            "guest_list.tests", "a guest's own name can be respelled"),
+    Mistake("a new name isn't trimmed", "guest_list.stet",
+            "unicode.trim(typed)", "typed",
+            "guest_list.tests", "a guest's own name can be respelled"),
+    Mistake("newcomers all get one spot", "guest_list.stet",
+            "party.current.guests.map(guest => guest.spot)", "[]",
+            "guest_list.tests", "two newcomers"),
+    Mistake("a secret isn't trimmed", "editor.stet",
+            "unicode.trim(draft.secret)", "draft.secret",
+            "editor.tests", "a space after the secret's full stop"),
+    Mistake("a level trick is said to score higher", "verdict.stet",
+            "favorite.total > winner.total",
+            "favorite.total >= winner.total and favorite.is_ruled_out()",
+            "verdict.tests", "a ruled-out trick that's only level"),
+    Mistake("a gap is measured from the first trick", "columns.stet",
+            "party.entries[winner]", "party.entries[winner * 0]",
+            "columns.tests", "each safe trick says how far"),
+    Mistake("a ring is drawn beside its wedge", "wedges.stet",
+            "<Sector wedge={wedge}", "<Sector wedge={Wedge { ..wedge, start: wedge.end() }}",
+            "room.tests", "a wedge is drawn between its two edges"),
+    Mistake("hatching is drawn beside its wedge", "wedges.stet",
+            "wedge={wedge} inner={radius}",
+            "wedge={Wedge { ..wedge, start: wedge.end() }} inner={radius}",
+            "room.tests", "a wedge is drawn between its two edges"),
+    Mistake("the form previews the saved wedge", "wedge_fields.stet",
+            "wedge={trick.wedge}", "wedge={party.current.tricks[position].wedge}",
+            "editor.tests", "the form tries a wedge on the guests"),
 ]
 
 

@@ -51,4 +51,8 @@ test "each safe trick says how far it is behind the winner" {
   tab = open_tab("/")
   expect tab.texts(css(".gap"))[1..]
     == ["2 points behind.", "15 points behind.", "9 points behind."]
+
+  // The second trick now wins.
+  tab.type("Weight of Reset time", "0")
+  expect tab.texts(css(".ink-0 .gap")) == ["2 points behind."]
 }

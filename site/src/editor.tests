@@ -33,6 +33,7 @@ test "the form tries a wedge on the guests before it's saved" {
   tab.type("From there, they would see", "the carbon paper.")
   reason = "Aunt Bea and Cousin Theo would see the carbon paper."
   expect tab.texts(css("figcaption")) == [reason] and tab.count(css(".preview .seen")) == 2
+  expect (tab.attribute(css(".preview .wash"), "d") else "").starts_with("M-153.9 -422.9")
   tab.click("Save")
   expect reasons(tab)[1] == reason and totals(tab).size == 5
 }
@@ -112,4 +113,12 @@ test "a wedge of no width is safe from every side, and leaves the plan" {
   expect reasons(tab).is_empty() and tab.texts(css(".ink-2 .exposure")) == ["Safe from every side."]
   expect tab.texts(css(".plan .ring")) == ["I", "II", "IV", "V"]
   expect tab.count(css(".plan .wedge")) == 4 and tab.count(css(".handle")) == 0
+}
+
+test "a space after the secret's full stop doesn't reach the reason" {
+  tab = open_tab("/")
+  tab.click("Revise The Wedded Rings")
+  tab.type("From there, they would see", "the gap. ")
+  tab.click("Save")
+  expect reasons(tab) == ["Little Ivy would see the gap."]
 }

@@ -70,3 +70,18 @@ test "Done keeps a name that was only typed, unless it's taken" {
   expect tab.texts(css(".guest"))
     == ["Uncle Ray", "Nan", "Aunt Bea", "Cousin Theo", "Little Ivy", "Grandma"]
 }
+
+test "a guest's own name can be respelled, and is trimmed" {
+  tab = open_list()
+  tab.type("Name of Little Ivy", " little ivy ")
+  tab.press("enter")
+  tab.click("Done")
+  expect tab.attribute(css(".guest.witness"), "aria-label") == "little ivy"
+}
+
+test "two newcomers don't stand on the same spot" {
+  tab = open_list()
+  for name in ["Ann", "Bob"] { invite(tab, name) }
+  outlooks = tab.texts(css(".outlook"))
+  expect outlooks[5] != outlooks[6]
+}

@@ -24,6 +24,12 @@ test "a wedge is drawn between its two edges" {
   // These are 450 times the sine and cosine of 75°, 102° and 130°.
   outline = tab.attribute(css(".wedge.ink-0 .wash"), "d") else ""
   expect outline.starts_with("M434.7 -116.5 A450 450 0 0 1 440.2 93.6 A450 450 0 0 1 344.7 289.3")
+
+  // Its ring and its hatching have the same bearings, at 41.5 and 40.
+  ring = tab.attribute(css(".ring.ink-0 path"), "d") else ""
+  expect ring.starts_with("M40.1 -10.7 A41.5 41.5 0 0 1 40.6 8.6 A41.5 41.5 0 0 1 31.8 26.7")
+  ripple = tab.attribute(css(".wedge.ink-0 .wash + .ripple"), "d") else ""
+  expect ripple.starts_with("M38.6 -10.4 A40 40 0 0 1 39.1 8.3 A40 40 0 0 1 30.6 25.7")
 }
 
 test "guests are drawn where they stand, and one who can see has a sightline" {
@@ -91,9 +97,39 @@ test "by the arrow keys, one degree is the difference between safe and seen" {
 
 test "a guest who's held by the shoulder doesn't jump to the pointer" {
   tab = open_tab("/")
-  tab.point_at(plan, 155.6, -94.0)
+  (aside, below) = each((0.0, 15.0), (15.0, 0.0))
+  tab.point_at(plan, 155.6 + aside, -109.0 + below)
   tab.pointer_down()
-  tab.point_at(plan, 270.0, 15.0)
+  tab.point_at(plan, 270.0 + aside, below)
   tab.pointer_up()
   expect tab.attribute("Uncle Ray", "aria-valuetext") == "90° right, 2.7 m away"
+}
+
+test "Down brings a guest nearer, and a press that can't move them is no step to undo" {
+  tab = open_tab("/")
+  for _ in 0..9 { tab.press_in("Cousin Theo", "down") }
+  expect tab.attribute("Cousin Theo", "aria-valuetext") == "15° left, 0.5 m away"
+  for _ in 0..3 { tab.click("Undo") }
+  tab.press("ctrl+shift+z")
+  expect tab.attribute("Cousin Theo", "aria-valuetext") == "15° left, 0.8 m away"
+}
+
+test "a drag that's called off isn't saved along with a change that was made during it" {
+  tab = open_tab("/")
+  carry_uncle(tab, 270.0, 0.0)
+  tab.press_in("Grandma", "right")
+  tab.press(each("escape", "ctrl+z"))
+  tab.pointer_up()
+  expect place_of(tab, "Uncle Ray") == "translate(155.6 -109)"
+}
+
+test "a drag keeps a rating that another tab revised while it was under way" {
+  (first, second) = (open_tab("/"), open_tab("/"))
+  carry_uncle(first, 270.0, 0.0)
+  second.click("Revise The Sealed Prophecy")
+  second.type("Rating for Surprise", "5")
+  second.click("Save")
+  first.pointer_up()
+  expect totals(first) == ["72", "70", "65", "57", "79"] and totals(second) == totals(first)
+  expect standings(second)[0] == "Ruled out"
 }

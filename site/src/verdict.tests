@@ -44,3 +44,11 @@ test "the third trick that the sentence names is never one that's ruled out" {
   for criterion in Criterion.all { tab.type("Weight of {criterion.label}", "0") }
   expect tab.has_text(css(".advice"), "though The Sealed Prophecy then has 5.")
 }
+
+test "a ruled-out trick that's only level with the winner isn't said to score higher" {
+  tab = open_tab("/")
+  for _ in 0..4 { tab.press_in("Uncle Ray", "right") }
+  expect tab.count(css(".fallen")) == 1
+  tab.type("Weight of Reset time", "1")
+  expect totals(tab)[..2] == ["67", "67"] and tab.count(css(".fallen")) == 0
+}
