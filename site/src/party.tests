@@ -37,6 +37,8 @@ test "a save that breaks the rules is set aside, and the page says so" {
   tab.reload()
   expect tab.has_text(role(:alert), "couldn’t be read")
   expect totals(tab) == ["72", "70", "65", "57", "63"]
+  tab.type("Weight of Surprise", "9")
+  expect tab.stored(:local, "evening.unread") == text.replace(sound, damaged)
 }
 
 // This is cut from a save by the first release. Uncle Ray is against the back wall, and a trick has
