@@ -1,4 +1,4 @@
-import test_tabs { open_blank_tab, open_tab, role }
+import test_tabs { BrowserTab, css, open_blank_tab, open_tab, role }
 import ./reading { reasons, totals, winner }
 
 with test_tabs
@@ -75,4 +75,36 @@ test "saving a revision puts back a trick that another tab tore out meanwhile" {
   second.type("Weight of Pocket space", "4")
   first.click("Save")
   expect totals(first) == ["77", "66", "58", "67", "82"] and totals(second) == totals(first)
+}
+
+test "a form that was left open doesn't write over what another tab has revised" {
+  (first, second) = (open_tab("/"), open_tab("/"))
+  first.click("Revise The Restless Queen")
+  first.type("Rating for Pocket space", "5")
+  second.click("Revise The Restless Queen")
+  second.type("Rating for Surprise", "1")
+  second.click("Save")
+  first.click("Save")
+  expect totals(second) == ["72", "46", "65", "57", "63"]
+
+  // His own version isn't lost either.
+  first.type("Name", "The Queen Again")
+  first.click("Save")
+  expect totals(second) == ["72", "46", "65", "57", "63", "73"]
+}
+
+test "a form that was left open doesn't write over a new trick that has been given its id" {
+  (first, second) = (open_tab("/"), open_tab("/"))
+  add_trick(second, "One")
+  first.click("Revise One")
+  second.click("Undo")
+  add_trick(second, "Two")
+  first.click("Save")
+  expect second.texts(css(".entry h3"))[5..] == ["Two", "One"]
+}
+
+fn add_trick(tab: BrowserTab, name: Str) {
+  tab.click("Add a trick")
+  tab.type("Name", name)
+  tab.click("Save")
 }
