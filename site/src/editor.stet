@@ -50,12 +50,12 @@ view TrickForm(original: Trick) {
 
     trick = tidied(@draft)
     studying.choose(if @is_new { party.current.next_id } else { trick.id })
-    party.write_in_book(if @is_new { :add_trick(trick) } else { :revise_trick(trick) })
+    party.write_in_book(if @is_new { :add_trick(trick) } else { :revise_trick(original, trick) })
     @opened = none
   }
 
   fn remove() {
-    party.write_in_book(:remove_trick(original.id))
+    party.write_in_book(:remove_trick(original))
     toasts.show("{original.name} was torn out of the book. Undo brings it back.")
     @opened = none
   }

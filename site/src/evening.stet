@@ -46,6 +46,8 @@ pub fn Evening.new(weights: Weights) -> Evening {
   Evening { tricks: [], guests: [], weights, next_id: 1 }
 }
 
+// A step that replaces or removes a trick holds it as he last saw it. Its id alone won't do, since
+// another tab may have revised it, or have used Undo and given that id to a different trick.
 pub type Step =
   | reweigh(Reweighting)
   | invite(name: Text, spot: Spot)
@@ -53,13 +55,13 @@ pub type Step =
   | rename_guest(id: Int, name: Text)
   | remove_guest(id: Int)
   | add_trick(Trick)
-  | revise_trick(Trick)
+  | revise_trick(seen: Trick, revised: Trick)
   | set_wedge(id: Int, wedge: Wedge)
-  | remove_trick(id: Int)
+  | remove_trick(seen: Trick)
 
 // All but the steps that write in the book, which only a trick's form may take.
 pub fn Step.is_adjustment(self) -> Bool {
-  self is not :add_trick(_) | :revise_trick(_) | :remove_trick(_)
+  self is not :add_trick(_) | :revise_trick(_, _) | :remove_trick(_)
 }
 
 // The same tricks, in the same order, each with the ratings that it had.
@@ -84,6 +86,11 @@ pub fn Evening.apply(edit self, step: Step) {
   // Nor does adjusting a wedge alter any ratings.
   claim if step is :set_wedge(_, _) {
     @tricks.map(trick => trick.ratings) == (old @tricks).map(trick => trick.ratings)
+  }
+
+  // He never loses a trick, or a version of one, that he hasn't seen.
+  claim if step is :revise_trick(seen, _) | :remove_trick(seen) {
+    every trick in old @tricks { trick == seen or @tricks.has(trick) }
   }
 
   // Each step does just what was asked, and leaves everything else as it was, in the same order.
@@ -113,12 +120,12 @@ pub fn Evening.apply(edit self, step: Step) {
       @tricks.push(Trick { ..trick, id: @next_id })
       @next_id += 1
     }
-    :revise_trick(trick) => {
-      if not names.is_free(trick.name, @trick_names(except: trick.id)) { return }
-      if @find_trick(trick.id) is some(at) { @tricks[at] = trick }
+    :revise_trick(seen, revised) => {
+      if not names.is_free(revised.name, @trick_names(except: seen.id)) { return }
+      if @find_trick(seen.id) is some(at) { @tricks[at] = Trick { ..revised, id: seen.id } }
     }
     :set_wedge(id, wedge) => if @find_trick(id) is some(at) { @tricks[at].wedge = wedge }
-    :remove_trick(id) => @tricks.retain(trick => trick.id != id)
+    :remove_trick(seen) => @tricks.retain(trick => trick.id != seen.id)
   }
 }
 
@@ -156,11 +163,11 @@ spec fn tricks_after(evening: Evening, step: Step) -> [Trick] {
     :add_trick(added)
       if book.size < max_tricks and suits_trick(book, evening.next_id, added.name) =>
         book + [Trick { ..added, id: evening.next_id }]
-    :revise_trick(revised) if suits_trick(book, revised.id, revised.name) =>
-      book.map(trick => if trick.id == revised.id { revised } else { trick })
+    :revise_trick(seen, revised) if suits_trick(book, seen.id, revised.name) =>
+      book.map(trick => if trick.id == seen.id { Trick { ..revised, id: seen.id } } else { trick })
     :set_wedge(id, wedge) =>
       book.map(trick => if trick.id == id { Trick { ..trick, wedge } } else { trick })
-    :remove_trick(id) => book.filter(trick => trick.id != id)
+    :remove_trick(seen) => book.filter(trick => trick.id != seen.id)
     else => book
   }
 }

@@ -19,7 +19,8 @@ test "a step about someone who has gone does nothing" {
   party.apply(:move_guest(99, behind_sofa))
   party.apply(:rename_guest(99, "Nobody"))
   party.apply(:set_wedge(99, Wedge { start: 0, width: 360 }))
-  party.apply(:revise_trick(Trick { ..party.tricks[0], id: 99 }))
+  gone = Trick { ..party.tricks[0], id: 99, name: "Gone" }
+  party.apply(:revise_trick(gone, gone))
   expect party == example.party()
 }
 
@@ -56,14 +57,14 @@ test "no step gives out a name that's blank or taken" {
   party.apply(:invite(guest, behind_sofa))
   party.apply(:rename_guest(6, guest))
   party.apply(:add_trick(Trick { ..party.tricks[0], name: trick }))
-  party.apply(:revise_trick(Trick { ..party.tricks[0], name: trick }))
+  party.apply(:revise_trick(party.tricks[0], Trick { ..party.tricks[0], name: trick }))
   expect party == example.party()
 }
 
 test "a name isn't taken from its own bearer" {
   var party = example.party()
   party.apply(:rename_guest(7, "GRANDMA"))
-  party.apply(:revise_trick(Trick { ..party.tricks[2], name: "The wedded rings" }))
+  party.apply(:revise_trick(party.tricks[2], Trick { ..party.tricks[2], name: "The wedded rings" }))
   expect (party.guests[1].name, party.tricks[2].name) == ("GRANDMA", "The wedded rings")
 }
 

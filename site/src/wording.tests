@@ -37,7 +37,7 @@ test "a reason names everyone who would see, even if the secret was left blank" 
   expect reason(party.entries()[2]) == "Little Ivy would see the gap in the key ring."
   party.apply(:move_guest(6, Spot { bearing: 230, distance: 90 }))
   party.apply(:move_guest(7, Spot { bearing: 285, distance: 90 }))
-  party.apply(:revise_trick(Trick { ..party.tricks[2], secret: "" }))
+  party.apply(:revise_trick(party.tricks[2], Trick { ..party.tricks[2], secret: "" }))
   expect reason(party.entries()[2]) == "Uncle Ray, Grandma and Little Ivy would see how it is done."
 }
 
