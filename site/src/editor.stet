@@ -39,13 +39,15 @@ view TrickForm(original: Trick) {
   var draft = original
   var problem: Text? = none
 
-  // A trick that another tab has removed meanwhile counts as new, so that saving puts it back.
-  live is_new = party.current.find_trick(original.id) is none
+  // A trick that another tab has changed or removed meanwhile counts as new, so that saving loses
+  // neither tab's work.
+  live place = party.current.tricks.find(original)
+  live is_new = @place is none
   live last_place = min(party.current.tricks.size, evening.max_tricks - 1)
-  live position = party.current.find_trick(original.id) else @last_place
+  live position = @place else @last_place
 
   fn save() {
-    @problem = objection_to(@draft)
+    @problem = objection_to(@draft, @is_new)
     if @problem is not none { return Window.focus("trick-name") }
 
     trick = tidied(@draft)
@@ -65,6 +67,11 @@ view TrickForm(original: Trick) {
       if @is_new { "A new entry" } else { "Revise this entry" }
     </h2>
     <div class="stack">
+      if @is_new and original != blank {
+        <p class="alert warning" role="status">
+          "This entry was changed in another tab, so Save adds yours as a new one."
+        </p>
+      }
       <label>
         "Name"
         <input
@@ -95,8 +102,8 @@ view TrickForm(original: Trick) {
   </form>
 }
 
-fn objection_to(draft: Trick) -> Text? {
-  others = party.current.trick_names(except: draft.id)
+fn objection_to(draft: Trick, is_new: Bool) -> Text? {
+  others = party.current.trick_names(except: if is_new { none } else { draft.id })
   if others.size >= evening.max_tricks { return "The book is full. Tear out another trick first." }
   names.problem(draft.name, others)
 }

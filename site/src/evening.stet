@@ -71,8 +71,8 @@ pub spec fn keeps_ratings(was: Evening, now: Evening) -> Bool {
   }
 }
 
-// Another tab may have removed what a step names, or taken its name or the last place. It then
-// does nothing, and nor does one that would put a guest outdoors.
+// Another tab may have removed or revised what a step names, or taken its name or the last place.
+// It then does nothing, and nor does one that would put a guest outdoors.
 pub fn Evening.apply(edit self, step: Step) {
   // Nothing that's done to the weights or the guests touches a trick, or its ratings.
   claim if step is :reweigh(_)
@@ -122,10 +122,10 @@ pub fn Evening.apply(edit self, step: Step) {
     }
     :revise_trick(seen, revised) => {
       if not names.is_free(revised.name, @trick_names(except: seen.id)) { return }
-      if @find_trick(seen.id) is some(at) { @tricks[at] = Trick { ..revised, id: seen.id } }
+      if @tricks.find(seen) is some(at) { @tricks[at] = Trick { ..revised, id: seen.id } }
     }
     :set_wedge(id, wedge) => if @find_trick(id) is some(at) { @tricks[at].wedge = wedge }
-    :remove_trick(seen) => @tricks.retain(trick => trick.id != seen.id)
+    :remove_trick(seen) => @tricks.retain(trick => trick != seen)
   }
 }
 
@@ -164,10 +164,10 @@ spec fn tricks_after(evening: Evening, step: Step) -> [Trick] {
       if book.size < max_tricks and suits_trick(book, evening.next_id, added.name) =>
         book + [Trick { ..added, id: evening.next_id }]
     :revise_trick(seen, revised) if suits_trick(book, seen.id, revised.name) =>
-      book.map(trick => if trick.id == seen.id { Trick { ..revised, id: seen.id } } else { trick })
+      book.map(trick => if trick == seen { Trick { ..revised, id: seen.id } } else { trick })
     :set_wedge(id, wedge) =>
       book.map(trick => if trick.id == id { Trick { ..trick, wedge } } else { trick })
-    :remove_trick(seen) => book.filter(trick => trick.id != seen.id)
+    :remove_trick(seen) => book.filter(trick => trick != seen)
     else => book
   }
 }

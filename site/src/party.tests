@@ -81,9 +81,12 @@ test "a form that was left open doesn't write over what another tab has revised"
   (first, second) = (open_tab("/"), open_tab("/"))
   first.click("Revise The Restless Queen")
   first.type("Rating for Pocket space", "5")
+  notice = "This entry was changed in another tab, so Save adds yours as a new one."
+  expect not first.is_visible(notice) and first.is_visible("Tear it out")
   second.click("Revise The Restless Queen")
   second.type("Rating for Surprise", "1")
   second.click("Save")
+  expect first.is_visible(notice) and not first.is_visible("Tear it out")
   first.click("Save")
   expect totals(second) == ["72", "46", "65", "57", "63"]
 
