@@ -111,3 +111,18 @@ fn add_trick(tab: BrowserTab, name: Str) {
   tab.type("Name", name)
   tab.click("Save")
 }
+
+// A tab that the browser has frozen doesn't hear what another saves meanwhile.
+fn save_unheard(tab: BrowserTab, was: Str, now: Str) {
+  text = tab.stored(:local, "evening") else panic("nothing was saved")
+  tab.store(:local, "evening", text.replace(was, now), is_heard: false)
+}
+
+test "Undo doesn't erase a change that another tab made while this one was asleep" {
+  tab = open_tab("/")
+  tab.type("Weight of Surprise", "1")
+  save_unheard(tab, "Grandma", "Nan")
+  tab.click("Undo")
+  tab.reload()
+  expect tab.texts(css(".guest"))[1] == "Nan"
+}
