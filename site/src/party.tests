@@ -126,3 +126,27 @@ test "Undo doesn't erase a change that another tab made while this one was aslee
   tab.reload()
   expect tab.texts(css(".guest"))[1] == "Nan"
 }
+
+type Doing = slide | walk | advice | write | undo | redo
+
+fn carry_out(tab: BrowserTab, doing: Doing, number: Int) {
+  match doing {
+    :slide => tab.type("Weight of Reliability", "{number}")
+    :walk => tab.press_in("Uncle Ray", "left")
+    :advice => tab.click("Try that weight")
+    :write => add_trick(tab, "Trick {number}")
+    :undo => tab.press("ctrl+z")
+    :redo => tab.press("ctrl+shift+z")
+  }
+}
+
+test "nothing that a tab does on waking loses a change that it slept through" {
+  set_time_limit(120s)
+  tab = open_tab("/")
+  for doing in [Doing.walk, :walk, :undo] { carry_out(tab, doing, 0) }
+  save_unheard(tab, "Grandma", "Nan")
+  for number, doing in [each(Doing.all), each(Doing.all), :undo, :undo] {
+    carry_out(tab, doing, number)
+    expect (tab.stored(:local, "evening") else "").contains("Nan")
+  }
+}
