@@ -33,6 +33,12 @@ fn with_trial(take base: Evening, step: Drag?) -> Evening {
   base
 }
 
+// A tab that was frozen may have missed another's save, so each change starts by looking again.
+fn catch_up() -> Evening {
+  @saved.read_again()
+  copy @saved.value
+}
+
 // Every slide, drag and arrow key is saved here. The claims in app.stet leave them no other way.
 fn save_adjustment(step: Step) {
   proved require step.is_adjustment()
@@ -46,20 +52,20 @@ fn save_adjustment(step: Step) {
 pub fn make(step: Step) {
   proved require step.is_adjustment()
 
-  before = copy @saved.value
+  before = catch_up()
   save_adjustment(step)
   remember(before)
 }
 
 pub fn write_in_book(step: Step) {
-  before = copy @saved.value
+  before = catch_up()
   @saved.change(it => it.apply(step))
   remember(before)
 }
 
 // All the notches of one slide are undone together.
 pub fn slide(change: Reweighting) {
-  before = copy @saved.value
+  before = catch_up()
   save_adjustment(:reweigh(change))
   if not @is_sliding { @history.record(before) }
   @is_sliding = true
@@ -68,7 +74,7 @@ pub fn slide(change: Reweighting) {
 pub fn end_slide() { @is_sliding = false }
 
 pub fn restore_example() {
-  before = copy @saved.value
+  before = catch_up()
   @saved.set(example.party())
   remember(before)
 }
@@ -83,13 +89,13 @@ pub fn drop_trial() { @trial = none }
 pub fn keep_trial() { make(@trial.take() else return) }
 
 pub fn step_back() {
-  var shown = copy @saved.value
+  var shown = catch_up()
   if @history.undo(edit shown) { @saved.set(shown) }
   end_slide()
 }
 
 pub fn step_forward() {
-  var shown = copy @saved.value
+  var shown = catch_up()
   if @history.redo(edit shown) { @saved.set(shown) }
   end_slide()
 }

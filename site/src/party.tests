@@ -64,6 +64,8 @@ test "the page still works when nothing can be saved" {
   tab.type("Weight of Reset time", "0")
   tab.type("Weight of Surprise", "0")
   expect totals(tab) == ["30", "32", "23", "13", "37"]
+  tab.click("Undo")
+  expect totals(tab) == ["62", "64", "55", "53", "61"]
 }
 
 test "saving a revision puts back a trick that another tab tore out meanwhile" {
