@@ -85,3 +85,14 @@ test "two newcomers don't stand on the same spot" {
   outlooks = tab.texts(css(".outlook"))
   expect outlooks[5] != outlooks[6]
 }
+
+test "Done doesn't drop a guest for whom there's no room" {
+  tab = open_list()
+  for number in 6..=20 { invite(tab, "{number}") }
+  tab.type("New guest’s name", "Zed")
+  tab.click("Done")
+  expect tab.texts(role(:alert)) == ["There’s no room. Send someone home first."]
+  tab.click("Send Grandma home")
+  tab.click("Done")
+  expect tab.texts(css(".guest")).last() == "Zed"
+}

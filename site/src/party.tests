@@ -152,3 +152,14 @@ test "nothing that a tab does on waking loses a change that it slept through" {
     expect (tab.stored(:local, "evening") else "").contains("Nan")
   }
 }
+
+test "a form isn't dropped because of a change that its tab slept through" {
+  tab = open_tab("/")
+  add_trick(tab, "One")
+  tab.click(each("Add a trick", "Revise One"))
+  tab.type("Name", "Two")
+  tab.type("The effect", "It hides.")
+  save_unheard(tab, `"One"`, `"Two"`)
+  tab.click("Save")
+  expect tab.count(role(:alert)) == 1 and tab.value("The effect") == "It hides."
+}
