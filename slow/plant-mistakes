@@ -21,8 +21,8 @@ class Mistake(NamedTuple):
 
 
 MISTAKES = [
-    Mistake("the form doesn't notice a full book", "editor.stet",
-            "others.size >= evening.max_tricks", "others.size > evening.max_tricks",
+    Mistake("the form doesn't notice a full book", "evening.stet",
+            "@tricks.size == max_tricks =>", "@tricks.size > max_tricks =>",
             "editor.tests", "a new trick isn't lost if another tab fills the book first"),
     Mistake("a wedge of no width is cast on the floor", "wedges.stet",
             "  if wedge.width == 0 { return }\n  <g", "  <g",
@@ -58,8 +58,8 @@ MISTAKES = [
             "@saved.change(it => it.adjust(step))",
             "var was = copy @current\n  was.adjust(step)\n  @saved.set(was)",
             "room.tests", "a drag that's called off"),
-    Mistake("a guest's own name counts as taken", "guest_list.stet",
-            "guest_names(except: guest.id)", "guest_names()",
+    Mistake("a guest's own name counts as taken", "evening.stet",
+            "problem(name, @guest_names(except: id))", "problem(name, @guest_names(except: -id))",
             "guest_list.tests", "a guest's own name can be respelled"),
     Mistake("a new name isn't trimmed", "guest_list.stet",
             "unicode.trim(typed)", "typed",

@@ -4,8 +4,7 @@ import widgets/dialog
 import widgets/toasts
 import ./angles { Wedge }
 import ./engravings { Engraving }
-import ./evening
-import ./names
+import ./evening { Step }
 import ./party
 import ./scoring { Criterion, Rating, Ratings }
 import ./studying
@@ -47,12 +46,13 @@ view TrickForm(original: Trick) {
   live position = @place else @last_place
 
   fn save() {
-    @problem = objection_to(@draft, @is_new)
+    trick = tidied(@draft)
+    step: Step = if @is_new { :add_trick(trick) } else { :revise_trick(original, trick) }
+    @problem = party.current.objection(step)
     if @problem is not none { return Window.focus("trick-name") }
 
-    trick = tidied(@draft)
     studying.choose(if @is_new { party.current.next_id } else { trick.id })
-    party.write_in_book(if @is_new { :add_trick(trick) } else { :revise_trick(original, trick) })
+    party.write_in_book(step)
     @opened = none
   }
 
@@ -100,12 +100,6 @@ view TrickForm(original: Trick) {
       <button class="primary">"Save"</button>
     </footer>
   </form>
-}
-
-fn objection_to(draft: Trick, is_new: Bool) -> Text? {
-  others = party.current.trick_names(except: if is_new { none } else { draft.id })
-  if others.size >= evening.max_tricks { return "The book is full. Tear out another trick first." }
-  names.problem(draft.name, others)
 }
 
 fn tidied(draft: Trick) -> Trick {

@@ -93,6 +93,9 @@ pub fn Evening.apply(edit self, step: Step) {
     every trick in old @tricks { trick == seen or @tricks.has(trick) }
   }
 
+  // What he has written is either kept, or refused with a reason for its form to show.
+  claim if (old self).objection(step) is none { is_kept(self, step) } else { self == old self }
+
   // Each step does just what was asked, and leaves everything else as it was, in the same order.
   claim @weights == weights_after(old self, step)
   claim @guests == guests_after(old self, step)
@@ -134,6 +137,27 @@ pub fn Evening.adjust(edit self, step: Step) {
   claim keeps_ratings(old self, self)
 
   @apply(step)
+}
+
+// Why a form's step would be refused, if it would.
+pub fn Evening.objection(self, step: Step) -> Text? {
+  match step {
+    :invite(name, _) => names.problem(name, @guest_names())
+    :rename_guest(id, name) => names.problem(name, @guest_names(except: id))
+    :add_trick(_) if @tricks.size == max_tricks => "The book is full. Tear out another trick first."
+    :add_trick(trick) => names.problem(trick.name, @trick_names())
+    :revise_trick(seen, revised) => names.problem(revised.name, @trick_names(except: seen.id))
+    else => none
+  }
+}
+
+spec fn is_kept(evening: Evening, step: Step) -> Bool {
+  match step {
+    :invite(name, _) | :rename_guest(_, name) => any guest in evening.guests { guest.name == name }
+    :add_trick(written) | :revise_trick(_, written) =>
+      any trick in evening.tricks { trick == Trick { ..written, id: trick.id } }
+    else => true
+  }
 }
 
 spec fn weights_after(evening: Evening, step: Step) -> Weights {

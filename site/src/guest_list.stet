@@ -2,11 +2,10 @@
 import icons { Icon }
 import unicode
 import widgets/dialog
-import ./evening
+import ./evening { Step }
 import ./geometry
 import ./guests { Guest }
 import ./judging
-import ./names
 import ./party
 import ./wording
 
@@ -18,10 +17,11 @@ pub view GuestList(on.close) {
   var problem: Text? = none
 
   fn invite() {
-    @problem = names.problem(@name, party.current.guest_names())
-    if @problem is not none { return }
     spot = geometry.free_spot(party.current.guests.map(guest => guest.spot))
-    party.make(:invite(unicode.trim(@name), spot))
+    step = Step.invite(unicode.trim(@name), spot)
+    @problem = party.current.objection(step)
+    if @problem is not none { return }
+    party.make(step)
     @name = ""
   }
 
@@ -69,8 +69,9 @@ view GuestRow(guest: Guest) {
   live seen = party.current.tricks.filter(trick => judging.can_see(guest, trick))
 
   fn rename(typed: Str) {
-    @problem = names.problem(typed, party.current.guest_names(except: guest.id))
-    if @problem is none { party.make(:rename_guest(guest.id, unicode.trim(typed))) }
+    step = Step.rename_guest(guest.id, unicode.trim(typed))
+    @problem = party.current.objection(step)
+    if @problem is none { party.make(step) }
   }
 
   <li>

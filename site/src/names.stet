@@ -18,12 +18,10 @@ pub fn is_free(name: Str, taken: [Text]) -> Bool {
   not is_blank(name) and not taken.any(other => are_alike(other, name))
 }
 
-// What's wrong with a name that was typed, if anything.
-pub fn problem(typed: Str, taken: [Text]) -> Text? {
-  // A form objects to just the names that an evening would refuse, so none is dropped in silence.
-  claim (result is none) == is_free(unicode.trim(typed), taken)
+// What's wrong with a name, if anything.
+pub fn problem(name: Str, taken: [Text]) -> Text? {
+  claim (result is none) == is_free(name, taken)
 
-  name = unicode.trim(typed)
   if is_blank(name) { return "A name is needed." }
   clash = try taken.first_where(other => are_alike(other, name))
   "The name “{clash}” is taken."
