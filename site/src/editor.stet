@@ -48,7 +48,7 @@ view TrickForm(original: Trick) {
   fn save() {
     trick = tidied(@draft)
     step: Step = if @is_new { :add_trick(trick) } else { :revise_trick(original, trick) }
-    @problem = party.current.objection(step)
+    @problem = party.objection_to(step)
     if @problem is not none { return Window.focus("trick-name") }
 
     studying.choose(if @is_new { party.current.next_id } else { trick.id })
@@ -57,7 +57,11 @@ view TrickForm(original: Trick) {
   }
 
   fn remove() {
-    party.write_in_book(:remove_trick(original))
+    step = Step.remove_trick(original)
+    @problem = party.objection_to(step)
+    if @problem is not none { return }
+
+    party.write_in_book(step)
     toasts.show("{original.name} was torn out of the book. Undo brings it back.")
     @opened = none
   }

@@ -142,10 +142,14 @@ pub fn Evening.adjust(edit self, step: Step) {
 // Why a form's step would be refused, if it would.
 pub fn Evening.objection(self, step: Step) -> Text? {
   match step {
+    :invite(_, _) if @guests.size == max_guests => "There’s no room. Send someone home first."
+    :invite(_, spot) if not geometry.is_indoors(spot) => "That spot is outdoors."
     :invite(name, _) => names.problem(name, @guest_names())
+    :rename_guest(id, _) if @find_guest(id) is none => "That guest has gone home."
     :rename_guest(id, name) => names.problem(name, @guest_names(except: id))
     :add_trick(_) if @tricks.size == max_tricks => "The book is full. Tear out another trick first."
     :add_trick(trick) => names.problem(trick.name, @trick_names())
+    :revise_trick(seen, _) | :remove_trick(seen) if not @tricks.has(seen) => "This entry has changed since you opened it."
     :revise_trick(seen, revised) => names.problem(revised.name, @trick_names(except: seen.id))
     else => none
   }

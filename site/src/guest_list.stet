@@ -19,7 +19,7 @@ pub view GuestList(on.close) {
   fn invite() {
     spot = geometry.free_spot(party.current.guests.map(guest => guest.spot))
     step = Step.invite(unicode.trim(@name), spot)
-    @problem = party.current.objection(step)
+    @problem = party.objection_to(step)
     if @problem is not none { return }
     party.make(step)
     @name = ""
@@ -70,7 +70,7 @@ view GuestRow(guest: Guest) {
 
   fn rename(typed: Str) {
     step = Step.rename_guest(guest.id, unicode.trim(typed))
-    @problem = party.current.objection(step)
+    @problem = party.objection_to(step)
     if @problem is none { party.make(step) }
   }
 

@@ -39,6 +39,8 @@ fn catch_up() -> Evening {
   copy @saved.value
 }
 
+pub fn objection_to(step: Step) -> Text? { catch_up().objection(step) }
+
 // Every slide, drag and arrow key is saved here. The claims in app.stet leave them no other way.
 fn save_adjustment(step: Step) {
   proved require step.is_adjustment()

@@ -156,10 +156,12 @@ test "nothing that a tab does on waking loses a change that it slept through" {
 test "a form isn't dropped because of a change that its tab slept through" {
   tab = open_tab("/")
   add_trick(tab, "One")
-  tab.click(each("Add a trick", "Revise One"))
+  (opener, button) =
+    each(("Add a trick", "Save"), ("Revise One", "Save"), ("Revise One", "Tear it out"))
+  tab.click(opener)
   tab.type("Name", "Two")
   tab.type("The effect", "It hides.")
   save_unheard(tab, `"One"`, `"Two"`)
-  tab.click("Save")
+  tab.click(button)
   expect tab.count(role(:alert)) == 1 and tab.value("The effect") == "It hides."
 }
