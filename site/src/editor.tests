@@ -122,3 +122,13 @@ test "a space after the secret's full stop doesn't reach the reason" {
   tab.click("Save")
   expect reasons(tab) == ["Little Ivy would see the gap."]
 }
+
+test "Escape asks before it throws away a half-written entry" {
+  tab = open_tab("/")
+  begin_trick(tab, "The Shy Thimble")
+  for _ in 0..4 { tab.press("escape") }
+  expect tab.value("Name") == "The Shy Thimble"
+  tab.press("escape")
+  tab.click("Discard")
+  expect not tab.is_visible("Name") and totals(tab).size == 5
+}

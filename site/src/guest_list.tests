@@ -96,3 +96,12 @@ test "Done doesn't drop a guest for whom there's no room" {
   tab.click("Done")
   expect tab.texts(css(".guest")).last() == "Zed"
 }
+
+test "a name that was typed is still there when the list is opened again" {
+  tab = open_list()
+  tab.type("New guest’s name", "Zed")
+  tab.press("escape")
+  expect tab.count(css(".guest")) == 5
+  tab.click("Guest list")
+  expect tab.value("New guest’s name") == "Zed"
+}
