@@ -132,3 +132,27 @@ test "Escape asks before it throws away a half-written entry" {
   tab.click("Discard")
   expect not tab.is_visible("Name") and totals(tab).size == 5
 }
+
+test "Escape and a reload ask first, just when some part of the entry has been changed" {
+  tab = open_tab("/")
+  tab.click(each("Add a trick", "Revise The Restless Queen"))
+  control = each(
+    "",
+    "Name",
+    "The effect",
+    "Cups",
+    "Rating for Surprise",
+    "Start of the wedge",
+    "Width of the wedge",
+    "From there, they would see",
+  )
+  if control == "Cups" { tab.click(control) } else if control != "" { tab.type(control, "1") }
+
+  if each(true, false) {
+    tab.press("escape")
+    expect tab.is_visible("Discard") == (control != "")
+  } else {
+    tab.reload()
+    expect tab.browser_messages().has("Leave site?") == (control != "")
+  }
+}
