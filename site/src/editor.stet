@@ -1,4 +1,5 @@
 // The form in which a trick is written into the book, or revised. Nothing changes until it's saved.
+import router
 import unicode
 import widgets/dialog
 import widgets/toasts
@@ -25,17 +26,43 @@ pub fn begin_new() { @opened = blank }
 pub fn begin_revising(trick: Trick) { @opened = trick }
 
 pub view Editor() {
-  if @opened is some(trick) {
-    // A stray click outside doesn't close this kind of dialog, so it can't lose a half-written
-    // entry.
-    <dialog.AlertDialog class="editor" aria-labelledby="editor-title" on.close={@opened = none}>
-      <TrickForm key={trick.id} original={trick}/>
-    </dialog.AlertDialog>
-  }
+  if @opened is some(trick) { <TrickDialog key={trick.id} original={trick}/> }
 }
 
-view TrickForm(original: Trick) {
+// A half-written entry isn't lost by accident. Escape and a reload ask first, and a stray click
+// outside doesn't close this kind of dialog.
+view TrickDialog(original: Trick) {
   var draft = original
+  live is_changed = @draft != original
+
+  task guard_the_tab {
+    run while @is_changed
+
+    await router.ask_before_leaving("Leave without saving this entry?")
+  }
+
+  action dismiss() {
+    skip if running
+
+    if @is_changed {
+      is_sure = await dialog.confirm(
+        "Discard what you have written?",
+        accept: "Discard",
+        decline: "Keep writing",
+        is_destructive: true,
+      )
+      if not is_sure { return }
+    }
+
+    @opened = none
+  }
+
+  <dialog.AlertDialog class="editor" aria-labelledby="editor-title" on.close={dismiss()}>
+    <TrickForm original={original} draft={edit @draft}/>
+  </dialog.AlertDialog>
+}
+
+view TrickForm(original: Trick, edit draft: Trick) {
   var problem: Text? = none
 
   // A trick that another tab has changed or removed meanwhile counts as new, so that saving loses

@@ -151,6 +151,7 @@ test "Escape and a reload ask first, just when some part of the entry has been c
   if each(true, false) {
     tab.press("escape")
     expect tab.is_visible("Discard") == (control != "")
+    expect tab.is_visible(css("#editor-title")) == (control != "")
   } else {
     tab.reload()
     expect tab.browser_messages().has("Leave site?") == (control != "")

@@ -12,29 +12,31 @@ import ./wording
 // A longer name wouldn't fit under its owner on the plan.
 const max_name_length = 20
 
+// The next guest's name outlasts the drawer, which a stray click can close.
+var newcomer = ""
+
 pub view GuestList(on.close) {
-  var name = ""
   var problem: Text? = none
 
   fn invite() {
     spot = geometry.free_spot(party.current.guests.map(guest => guest.spot))
-    step = Step.invite(unicode.trim(@name), spot)
+    step = Step.invite(unicode.trim(@newcomer), spot)
     @problem = party.objection_to(step)
     if @problem is not none { return }
     party.make(step)
-    @name = ""
+    @newcomer = ""
   }
 
   // Someone who types a name and goes straight to Done means that guest to come.
   fn finish() {
-    if not @name.is_blank() { invite() }
-    if @name.is_blank() { on.close() }
+    if not @newcomer.is_blank() { invite() }
+    if @newcomer.is_blank() { on.close() }
   }
 
   <dialog.Sheet side={:right} aria-labelledby="guests-title" on.close={on.close()}>
     <div class="stack">
       <h2 id="guests-title" class="caps ruled">"The guests"</h2>
-      <Invitation name={edit @name} problem={@problem} on.invite={invite()}/>
+      <Invitation name={edit @newcomer} problem={@problem} on.invite={invite()}/>
       if party.current.guests.is_empty() {
         <p class="aside">"Nobody is coming yet, so every trick is safe."</p>
       }
