@@ -105,3 +105,14 @@ test "a name that was typed is still there when the list is opened again" {
   tab.click("Guest list")
   expect tab.value("New guest’s name") == "Zed"
 }
+
+test "Done doesn't slip from under the pointer as a refused name is mended" {
+  tab = open_list()
+  tab.type("Name of Grandma", "Aunt Bea")
+  tab.press("enter")
+  tab.type("Name of Grandma", "Nan")
+  tab.point_at("Done", 20.0, 20.0)
+  tab.pointer_down()
+  tab.pointer_up()
+  expect tab.count(role(:dialog)) == 0 and tab.texts(css(".guest"))[1] == "Nan"
+}
