@@ -1,4 +1,4 @@
-import test_tabs { BrowserTab, css, open_tab, role }
+import test_tabs { BrowserTab, css, open_tab, role, wait }
 import ./reading { reasons }
 
 with test_tabs
@@ -115,4 +115,17 @@ test "Done doesn't slip from under the pointer as a refused name is mended" {
   tab.pointer_down()
   tab.pointer_up()
   expect tab.count(role(:dialog)) == 0 and tab.texts(css(".guest"))[1] == "Nan"
+}
+
+test "leaving a guest's name never moves a control, whether or not it's refused" {
+  tab = open_list()
+  tab.resize(each(340, 1280), 800)
+  wait(1s)
+  controls = css("dialog .stack :is(button, input)")
+  before = tab.bounding_boxes(controls)
+  for name in ["", "Aunt Bea", "W".repeat(20), "Cousin Theo", "Ray"] {
+    tab.type(css("dialog li:first-child input"), name)
+    tab.press("tab")
+    expect tab.bounding_boxes(controls) == before
+  }
 }
