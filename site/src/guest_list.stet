@@ -2,6 +2,7 @@
 import icons { Icon }
 import unicode
 import widgets/dialog
+import widgets/toasts
 import ./evening { Step }
 import ./geometry
 import ./guests { Guest }
@@ -67,13 +68,16 @@ view Invitation(edit name: Text, problem: Text?, on.invite) {
 }
 
 view GuestRow(guest: Guest) {
-  var problem: Text? = none
   live seen = party.current.tricks.filter(trick => judging.can_see(guest, trick))
 
+  // A press on any other control can cause this, so a message in the list would move that control
+  // from under the pointer.
   fn rename(typed: Str) {
     step = Step.rename_guest(guest.id, unicode.trim(typed))
-    @problem = party.objection_to(step)
-    if @problem is none { party.make(step) }
+    match party.objection_to(step) {
+      some(problem) => toasts.show(problem, kind: :error)
+      none => party.make(step)
+    }
   }
 
   <li>
@@ -91,6 +95,5 @@ view GuestRow(guest: Guest) {
       <Icon name={icons.x}/>
     </button>
     <p class="aside outlook">{wording.outlook(guest.spot, @seen.map(trick => trick.name))}</p>
-    if @problem is some(problem) { <p class="danger" role="alert">{problem}</p> }
   </li>
 }

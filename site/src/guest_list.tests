@@ -37,8 +37,9 @@ test "a new name reaches the reason, and a blank one doesn't" {
   tab.press("enter")
   tab.type("Name of Ivy", "")
   tab.press("enter")
-  expect tab.texts(role(:alert)) == ["A name is needed."]
+  expect tab.texts(css("[data-kind=error]")) == ["A name is needed. ×"]
   tab.click("Done")
+  expect tab.texts(css("[data-kind=error]")) == ["A name is needed. ×"]
   expect reasons(tab) == ["Ivy would see the gap in the key ring."]
 }
 
