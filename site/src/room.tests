@@ -133,3 +133,12 @@ test "a drag keeps a rating that another tab revised while it was under way" {
   expect totals(first) == ["72", "70", "65", "57", "79"] and totals(second) == totals(first)
   expect standings(second)[0] == "Ruled out"
 }
+
+test "Escape takes a drag back even after an arrow key" {
+  tab = open_tab("/")
+  carry_uncle(tab, 270.0, 0.0)
+  tab.press("right")
+  tab.press("escape")
+  tab.pointer_up()
+  expect place_of(tab, "Uncle Ray") == "translate(155.6 -109)"
+}
