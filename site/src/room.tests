@@ -142,3 +142,18 @@ test "Escape takes a drag back even after an arrow key" {
   tab.pointer_up()
   expect place_of(tab, "Uncle Ray") == "translate(155.6 -109)"
 }
+
+test "nothing is saved while a piece is in hand, whatever key is pressed" {
+  tab = open_tab("/")
+  tab.hover(each("Uncle Ray", "Wedge’s start", "Wedge’s end"))
+  tab.pointer_down()
+  tab.point_at(plan, 270.0, 0.0)
+  for pressed in ["left", "right", "up", "down", "shift+left", "enter", "escape"] {
+    tab.press(pressed)
+    expect tab.stored(:local, "evening") is none
+  }
+
+  tab.pointer_up()
+  tab.press("left")
+  expect tab.stored(:local, "evening") is not none
+}
