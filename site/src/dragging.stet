@@ -55,6 +55,7 @@ fn point_under(event: PointerEvent) -> Point {
 // Left and right walk a guest round the magician, and up and down take them farther or nearer.
 pub fn walk(guest: Guest, event: KeyEvent) {
   (turn, stride) = take_arrow(event) else return
+  if is_in_hand(guest.id) { return }
   bearing = angles.turned(guest.spot.bearing, turn)
   distance = F64(guest.spot.distance + stride * 3)
   party.make(:move_guest(guest.id, geometry.indoors(bearing, distance)))
@@ -62,7 +63,13 @@ pub fn walk(guest: Guest, event: KeyEvent) {
 
 pub fn swing(trick: Trick, edge: Edge, event: KeyEvent) {
   (right, up) = take_arrow(event) else return
+  if is_in_hand(trick.id) { return }
   party.make(:set_wedge(trick.id, trick.wedge.with_edge_turned(edge, right + up)))
+}
+
+// A key leaves such a piece alone, since a step from where it's held would save the drag too.
+fn is_in_hand(id: Int) -> Bool {
+  @grip is some(held) and held.piece is :guest(held_id) | :edge(held_id, _) and held_id == id
 }
 
 // How far right and up an arrow key goes. Any other key is left to the browser.
