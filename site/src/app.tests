@@ -28,6 +28,26 @@ test "each whole slide is one step to undo" {
   expect tab.value("Weight of Surprise") == "7"
 }
 
+test "a slide that ends where it began is no step to undo, and leaves Redo" {
+  tab = open_tab("/")
+  tab.click("Try that weight")
+  tab.click("Undo")
+  slider = "Weight of Reliability"
+  middle = tab.bounding_box(slider).width / 2.0
+  tab.point_at(slider, middle, 10.0)
+  tab.pointer_down()
+  tab.point_at(slider, 2.0, 10.0)
+  expect tab.value(slider) == "0"
+  tab.point_at(slider, middle, 10.0)
+  tab.pointer_up()
+  expect tab.is_disabled("Undo") and tab.is_enabled("Redo")
+
+  // Nor does it get mixed up with the next change.
+  tab.press_in("Uncle Ray", "left")
+  tab.click("Undo")
+  expect tab.is_disabled("Undo")
+}
+
 test "a whole drag is one step to undo, and a press that goes nowhere is none" {
   tab = open_tab("/")
   tab.click("Uncle Ray")
