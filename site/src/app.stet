@@ -1,3 +1,4 @@
+import extra/undo { History }
 import icons { Icon }
 import widgets/dialog
 import widgets/shortcuts
@@ -16,6 +17,10 @@ import ./wording
 // even one that's added later, can only change the evening by party.save_adjustment.
 claim never uses Storage.set except [party.save_adjustment, party.write_in_book, run, offer_example]
 claim never uses party.write_in_book except [editor.TrickForm]
+
+// Recording a step throws away what could be redone, so it's left to the one function that looks
+// for a real change first.
+claim never uses History.record except [party.remember]
 
 // Apart from the sliders, the only change of weight that's made is the one that the advice gave.
 claim before party.make(step) {
