@@ -1,5 +1,5 @@
-import extra/undo { History }
 import icons { Icon }
+import extra/undo { History }
 import widgets/dialog
 import widgets/shortcuts
 import widgets/toasts

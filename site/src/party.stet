@@ -12,7 +12,7 @@ type Drag = Step where it is :move_guest(_, _) | :set_wedge(_, _)
 live saved = storage.slot("evening", example.party(), on.outside_change: forget_history())
 
 var history = History<Evening>.new()
-var is_sliding = false
+var before_slide: Evening? = none
 
 pub live is_unreadable = @saved.is_unreadable
 pub live can_undo = @history.can_undo()
@@ -54,13 +54,13 @@ fn save_adjustment(step: Step) {
 pub fn make(step: Step) {
   proved require step.is_adjustment()
 
-  before = catch_up()
+  before = begin_step()
   save_adjustment(step)
   remember(before)
 }
 
 pub fn write_in_book(step: Step) {
-  before = catch_up()
+  before = begin_step()
   @saved.change(it => it.apply(step))
   remember(before)
 }
@@ -68,15 +68,14 @@ pub fn write_in_book(step: Step) {
 // All the notches of one slide are undone together.
 pub fn slide(change: Reweighting) {
   before = catch_up()
+  if @before_slide is none { @before_slide = before }
   save_adjustment(:reweigh(change))
-  if not @is_sliding { @history.record(before) }
-  @is_sliding = true
 }
 
-pub fn end_slide() { @is_sliding = false }
+pub fn end_slide() { remember(@before_slide.take() else return) }
 
 pub fn restore_example() {
-  before = catch_up()
+  before = begin_step()
   @saved.set(example.party())
   remember(before)
 }
@@ -91,23 +90,27 @@ pub fn drop_trial() { @trial = none }
 pub fn keep_trial() { make(@trial.take() else return) }
 
 pub fn step_back() {
-  var shown = catch_up()
+  var shown = begin_step()
   if @history.undo(edit shown) { @saved.set(shown) }
-  end_slide()
 }
 
 pub fn step_forward() {
-  var shown = catch_up()
+  var shown = begin_step()
   if @history.redo(edit shown) { @saved.set(shown) }
+}
+
+// A browser doesn't report the end of a slide that comes back to where it began.
+fn begin_step() -> Evening {
+  before = catch_up()
   end_slide()
+  before
 }
 
 fn remember(before: Evening) {
   if before != @saved.value { @history.record(before) }
-  end_slide()
 }
 
 fn forget_history() {
   @history.clear()
-  end_slide()
+  @before_slide = none
 }
