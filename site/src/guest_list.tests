@@ -130,3 +130,11 @@ test "leaving a guest's name never moves a control, whether or not it's refused"
     expect tab.bounding_boxes(controls) == before
   }
 }
+
+test "a name can't be invisible, or differ from another only by a space that isn't shown" {
+  tab = open_list()
+  invite(tab, "Uncle  Ray")
+  expect tab.texts(role(:alert)) == ["The name “Uncle Ray” is taken."]
+  invite(tab, "\u{200b}")
+  expect tab.texts(role(:alert)) == ["A name is needed."]
+}
