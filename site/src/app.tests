@@ -82,6 +82,28 @@ test "restoring the example asks first, and can be undone" {
   expect tab.value("Weight of Surprise") == "1"
 }
 
+test "no form lets in a name that reads as blank or as another, however it's spaced" {
+  set_time_limit(120s)
+  gap = each("  ", "\u{a0}", " \u{3000}", "\u{200b} ", " \u{2060}")
+  tab = open_tab("/")
+  tab.click("Guest list")
+  for field in [css("dialog li:last-child input"), "New guest’s name"] {
+    for name in [gap, "Uncle{gap}Ray", "{gap}Grandma{gap}"] {
+      tab.type(field, name)
+      tab.press("enter")
+    }
+  }
+
+  tab.press("escape")
+  expect tab.stored(:local, "evening") is none
+  tab.click("Add a trick")
+  for name in [gap, "{gap}The Wedded{gap}Rings"] {
+    tab.type("Name", name)
+    tab.click("Save")
+    expect tab.stored(:local, "evening") is none
+  }
+}
+
 type Actions = List<Action> where it.size <= 8
 
 test "the page agrees with a plain model, whatever he does" (actions: Actions) {
