@@ -62,7 +62,7 @@ MISTAKES = [
             "problem(name, @guest_names(except: id))", "problem(name, @guest_names(except: -id))",
             "guest_list.tests", "a guest's own name can be respelled"),
     Mistake("a new name isn't trimmed", "guest_list.stet",
-            "unicode.trim(typed)", "typed",
+            "names.tidied(typed)", "typed",
             "guest_list.tests", "a guest's own name can be respelled"),
     Mistake("newcomers all get one spot", "guest_list.stet",
             "party.current.guests.map(guest => guest.spot)", "[]",

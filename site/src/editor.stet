@@ -6,6 +6,7 @@ import widgets/toasts
 import ./angles { Wedge }
 import ./engravings { Engraving }
 import ./evening { Step }
+import ./names
 import ./party
 import ./scoring { Criterion, Rating, Ratings }
 import ./studying
@@ -136,7 +137,7 @@ view TrickForm(original: Trick, edit draft: Trick) {
 fn tidied(draft: Trick) -> Trick {
   Trick {
     ..draft,
-    name: unicode.trim(draft.name),
+    name: names.tidied(draft.name),
     effect: unicode.trim(draft.effect),
     secret: unicode.trim(draft.secret),
   }

@@ -1,12 +1,12 @@
 // The drawer in which guests are invited, renamed and sent home.
 import icons { Icon }
-import unicode
 import widgets/dialog
 import widgets/toasts
 import ./evening { Step }
 import ./geometry
 import ./guests { Guest }
 import ./judging
+import ./names
 import ./party
 import ./wording
 
@@ -21,7 +21,7 @@ pub view GuestList(on.close) {
 
   fn invite() {
     spot = geometry.free_spot(party.current.guests.map(guest => guest.spot))
-    step = Step.invite(unicode.trim(@newcomer), spot)
+    step = Step.invite(names.tidied(@newcomer), spot)
     @problem = party.objection_to(step)
     if @problem is not none { return }
     party.make(step)
@@ -73,7 +73,7 @@ view GuestRow(guest: Guest) {
   // A press on any other control can cause this, so a message in the list would move that control
   // from under the pointer.
   fn rename(typed: Str) {
-    step = Step.rename_guest(guest.id, unicode.trim(typed))
+    step = Step.rename_guest(guest.id, names.tidied(typed))
     match party.objection_to(step) {
       some(problem) => toasts.show(problem, kind: :error)
       none => party.make(step)
