@@ -69,7 +69,10 @@ pub fn swing(trick: Trick, edge: Edge, event: KeyEvent) {
 
 // A key leaves such a piece alone, since a step from where it's held would save the drag too.
 fn is_in_hand(id: Int) -> Bool {
-  @grip is some(held) and held.piece is :guest(held_id) | :edge(held_id, _) and held_id == id
+  match @grip?.piece {
+    some(:guest(held)) | some(:edge(held, _)) => held == id
+    none => false
+  }
 }
 
 // How far right and up an arrow key goes. Any other key is left to the browser.
