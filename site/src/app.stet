@@ -23,6 +23,8 @@ claim never uses party.write_in_book except [editor.TrickForm]
 claim never uses History.record except [party.remember]
 
 // Apart from the sliders, the only change of weight that's made is the one that the advice gave.
+claim never uses party.slide except [Sliders]
+
 claim before party.make(step) {
   if step is :reweigh(change) {
     any wording.advice(_) returned given { given?.change == change }

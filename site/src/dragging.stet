@@ -14,6 +14,9 @@ var grip: Grip? = none
 
 // Only one pointer holds anything at a time, so a second finger is ignored.
 pub fn grab(piece: Piece, origin: Point, event: PointerEvent) {
+  // The right button opens a menu, which would swallow the release and leave the piece stuck.
+  claim if event.button != 0 { identical(@grip, old @grip) }
+
   if event.button != 0 or (@grip is some(held) and held.pointer != event.id) { return }
   @grip = Grip { pointer: event.id, piece, origin }
 }

@@ -135,6 +135,9 @@ pub fn Evening.apply(edit self, step: Step) {
 pub fn Evening.adjust(edit self, step: Step) {
   proved require step.is_adjustment()
   claim keeps_ratings(old self, self)
+  claim @weights == weights_after(old self, step)
+  claim @guests == guests_after(old self, step)
+  claim @tricks == tricks_after(old self, step)
 
   @apply(step)
 }
@@ -149,7 +152,8 @@ pub fn Evening.objection(self, step: Step) -> Text? {
     :rename_guest(id, name) => names.problem(name, @guest_names(except: id))
     :add_trick(_) if @tricks.size == max_tricks => "The book is full. Tear out another trick first."
     :add_trick(trick) => names.problem(trick.name, @trick_names())
-    :revise_trick(seen, _) | :remove_trick(seen) if not @tricks.has(seen) => "This entry has changed since you opened it."
+    :revise_trick(seen, _) | :remove_trick(seen) if not @tricks.has(seen) =>
+      "This entry has changed since you opened it."
     :revise_trick(seen, revised) => names.problem(revised.name, @trick_names(except: seen.id))
     else => none
   }
@@ -158,8 +162,9 @@ pub fn Evening.objection(self, step: Step) -> Text? {
 spec fn is_kept(evening: Evening, step: Step) -> Bool {
   match step {
     :invite(name, _) | :rename_guest(_, name) => any guest in evening.guests { guest.name == name }
-    :add_trick(written) | :revise_trick(_, written) =>
-      any trick in evening.tricks { trick == Trick { ..written, id: trick.id } }
+    :add_trick(written) | :revise_trick(_, written) => any trick in evening.tricks {
+      trick == Trick { ..written, id: trick.id }
+    }
     else => true
   }
 }

@@ -10,6 +10,12 @@ pub table Standing | label: Str {
   ruled_out        | "Ruled out"
 }
 
+// He goes by the words on a column, so these belong to no other standing.
+claim every standing: Standing {
+  (standing.label == "Tonight’s trick") == (standing == :winner)
+    and (standing.label == "Runner-up") == (standing == :runner_up)
+}
+
 pub data Placing { entry: Entry, standing: Standing, reason: Text? }
 
 pub fn of(evening: Evening) -> List<Placing> {
