@@ -13,8 +13,8 @@ import ./sliders { Sliders }
 import ./verdict { Verdict }
 import ./wording
 
-// Only a trick's form, Undo, Redo and restoring the example can alter a rating. Any other handler,
-// even one that's added later, can only change the evening by party.save_adjustment.
+// Only a trick's form, Undo, Redo and restoring the example can alter a rating. A handler that uses
+// none of those, even one that's added later, can only change the evening by party.save_adjustment.
 claim never uses Storage.set except [party.save_adjustment, party.write_in_book, run, offer_example]
 claim never uses party.write_in_book except [editor.TrickForm]
 
