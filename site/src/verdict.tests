@@ -1,6 +1,10 @@
-import test_tabs { css, open_tab }
-import ./reading { totals, winner }
-import ./scoring { Criterion }
+import json
+import test_tabs { BrowserTab, css, open_blank_tab, open_tab }
+import ./angles { Wedge }
+import ./evening { Evening }
+import ./reading { standings, totals, winner }
+import ./scoring { Criterion, Rating, Ratings, Weights }
+import ./tricks { Trick }
 
 with test_tabs
 
@@ -51,4 +55,65 @@ test "a ruled-out trick that's only level with the winner isn't said to score hi
   expect tab.count(css(".fallen")) == 1
   tab.type("Weight of Reset time", "1")
   expect totals(tab)[..2] == ["67", "67"] and tab.count(css(".fallen")) == 0
+}
+
+test "a slide that only wins a tie is still offered" {
+  tab = open_tab("/")
+  tab.click("Revise The Restless Queen")
+  tab.type("Rating for Reset time", "5")
+  tab.type("Rating for Pocket space", "5")
+  tab.click("Save")
+  expect totals(tab)[..2] == ["72", "77"]
+  expect tab.texts(css(".advice")) == [
+    "Lower Reliability from 5 to 0, and The Miser’s Farewell draws level at 57, "
+      + "and wins as the earlier in the book.",
+  ]
+  tab.click("Try that weight")
+  expect winner(tab) == "The Miser’s Farewell" and totals(tab)[..2] == ["57", "57"]
+}
+
+test "the earlier trick is only advised to slide as far as a tie" {
+  tab = open_tab("/")
+  tab.type("Weight of Reset time", "0")
+  expect tab.texts(css(".advice")) == [
+    "Raise Reset time from 0 to 1, and The Miser’s Farewell draws level at 67, "
+      + "and wins as the earlier in the book.",
+  ]
+}
+
+// Tricks A, B and C in an empty room, which differ only in surprise and reliability.
+fn open_book(weights: Weights, rows: [(Rating, Rating)]) -> BrowserTab {
+  var planned = Evening(weights)
+  for at, (surprise, reliability) in rows {
+    ratings = Ratings { surprise, reliability, reset: 3, pocket: 3 }
+    wedge = Wedge { start: 0, width: 0 }
+    planned.apply(:add_trick(Trick { name: ["A", "B", "C"][at], ratings, wedge }))
+  }
+
+  tab = open_blank_tab()
+  tab.store(:local, "evening", json.encode(planned))
+  tab.visit("/")
+  tab
+}
+
+test "a runner-up can pass the winner on a tie, while a third trick wins" {
+  weights = Weights { surprise: 2, reliability: 6, reset: 1, pocket: 1 }
+  tab = open_book(weights, [(3, 4), (4, 1), (3, 5)])
+  expect totals(tab) == ["36", "20", "42"]
+  expect tab.texts(css(".advice")) == [
+    "Lower Reliability from 6 to 0, and A draws level at 12, "
+      + "and passes it as the earlier in the book, though B then has 14.",
+  ]
+  tab.click("Try that weight")
+  expect totals(tab) == ["12", "14", "12"]
+  expect standings(tab) == ["Runner-up", "Tonight’s trick", "In the running"]
+}
+
+test "a third trick that would be level with the runner-up, but is later, isn't named" {
+  weights = Weights { surprise: 5, reliability: 2, reset: 1, pocket: 1 }
+  tab = open_book(weights, [(4, 2), (2, 3), (1, 3)])
+  expect totals(tab) == ["30", "22", "17"]
+  expect tab.texts(css(".advice")) == ["Lower Surprise from 5 to 0, and B goes ahead, 12 to 10."]
+  tab.click("Try that weight")
+  expect winner(tab) == "B" and totals(tab) == ["10", "12", "12"]
 }
