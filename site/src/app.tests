@@ -1,4 +1,5 @@
 import test_tabs { css, open_tab }
+import ./example
 import ./model { Action, Model }
 import ./reading { totals, winner }
 
@@ -109,7 +110,7 @@ type Actions = List<Action> where it.size <= 8
 test "the page agrees with a plain model, whatever he does" (actions: Actions) {
   set_time_limit(120s)
   tab = open_tab("/")
-  var plain = Model()
+  var plain = Model(example.party())
   for action in actions {
     plain.act(tab, action)
     plain.expect_shown(tab)

@@ -68,7 +68,7 @@ spec fn is_safe(entries: [Entry], at: Int) -> Bool {
   0 <= at < entries.size and not entries[at].is_ruled_out()
 }
 
-spec fn outranks(entries: [Entry], upper: Int, lower: Int) -> Bool {
+pub spec fn outranks(entries: [Entry], upper: Int, lower: Int) -> Bool {
   lead = entries[upper].total - entries[lower].total
   lead > 0 or (lead == 0 and upper < lower)
 }

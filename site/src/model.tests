@@ -1,6 +1,6 @@
 // A plain model of the page, written from the brief. It calls none of the page's own rules.
 import test_tabs { BrowserTab, css }
-import ./example
+import ./evening { Evening }
 import ./reading { reasons, standings, totals, winner }
 
 const criteria = ["Surprise", "Reliability", "Reset time", "Pocket space"]
@@ -34,8 +34,7 @@ data ModelGuest { name: Text, bearing: Int }
 
 pub type Model { tricks: List<ModelTrick>, guests: List<ModelGuest>, weights: List<Int> }
 
-pub fn Model.new() -> Model {
-  party = example.party()
+pub fn Model.new(party: Evening) -> Model {
   tricks = party.tricks.map(trick => {
     rated = trick.ratings
     ratings: List<Int> = [rated.surprise, rated.reliability, rated.reset, rated.pocket]
@@ -43,7 +42,8 @@ pub fn Model.new() -> Model {
   })
 
   guests = party.guests.map(guest => ModelGuest { name: guest.name, bearing: guest.spot.bearing })
-  Model { tricks, guests, weights: [8, 5, 2, 3] }
+  slid = party.weights
+  Model { tricks, guests, weights: [slid.surprise, slid.reliability, slid.reset, slid.pocket] }
 }
 
 // Does the same thing on the page and in the model.
@@ -105,6 +105,7 @@ pub fn Model.expect_shown(self, tab: BrowserTab) {
   ranking = @ranking()
   expect winner(tab) == (ranking.first()?.name else "Nothing, as yet")
   expect standings(tab) == @tricks.map(trick => mark(ranking.find(trick)))
+  expect tab.texts(css(".advice")).first() == @advice()
   expect tab.is_visible("Try that weight") == (@advised_weights() is not none)
 
   (ruled_out, given) = (@tricks.filter(trick => not ranking.has(trick)), reasons(tab))
@@ -152,21 +153,40 @@ fn Model.ranking(self) -> List<ModelTrick> {
     .sorted_by(trick => -trick.total(@weights))
 }
 
+// Tries each slide, the shortest first, and looks at where the runner-up is then placed.
 fn Model.advised_weights(self) -> List<Int>? {
-  ranking = @ranking()
-  second = try ranking.get(1)
-  for rivals in [ranking.filter(trick => trick != second), [ranking[0]]] {
+  [first, second, ..] = @ranking() else return none
+  for must_win in [true, false] {
     for notches in 1..=10 {
       for at in 0..4 {
         for weight in [@weights[at] - notches, @weights[at] + notches] {
-          var weights = copy @weights
-          weights[at] = weight
-          is_ahead = rivals.all(rival => second.total(weights) > rival.total(weights))
-          if 0 <= weight <= 10 and is_ahead { return weights }
+          var tried = copy self
+          tried.weights[at] = weight
+          rivals = tried.ranking().filter(trick => must_win or trick == first or trick == second)
+          if 0 <= weight <= 10 and rivals[0] == second { return tried.weights }
         }
       }
     }
   }
 
   none
+}
+
+pub fn Model.advice(self) -> Text? {
+  first = try @ranking().first()
+  second = @ranking().get(1) else return "It is the only trick standing, so no weight can unseat it."
+  weights = @advised_weights() else return "No single change of weight would put {second.name} ahead."
+
+  at = [0, 1, 2, 3].first_where(it => weights[it] != @weights[it]) else panic("nothing was slid")
+  verb = if weights[at] < @weights[at] { "Lower" } else { "Raise" }
+  opening = "{verb} {criteria[at]} from {@weights[at]} to {weights[at]}, and {second.name}"
+  (ours, theirs) = (second.total(weights), first.total(weights))
+  tonight = Model { ..self, weights }.ranking()[0]
+  though = "though {tonight.name} then has {tonight.total(weights)}"
+  match (tonight == second, ours == theirs) {
+    (true, false) => "{opening} goes ahead, {ours} to {theirs}."
+    (true, true) => "{opening} draws level at {ours}, and wins as the earlier in the book."
+    (false, false) => "{opening} passes it, {ours} to {theirs}, {though}."
+    (false, true) => "{opening} draws level at {ours}, and passes it as the earlier in the book, {though}."
+  }
 }

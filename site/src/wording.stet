@@ -134,6 +134,24 @@ pub proof fn taking_the_advice_unseats_the_winner(evening: Evening, tried: Eveni
   }
 }
 
+// It would mislead him too if he could find a slide that it had missed, or a shorter way to win.
+pub proof fn the_advice_misses_no_slide(evening: Evening, slide: Reweighting, tried: Evening) {
+  require tried.tricks == evening.tricks and tried.guests == evening.guests
+  require tried.weights == evening.weights.after(slide)
+
+  spec verdict = judging.decide(evening.entries())
+  claim if verdict is :contested(winner, runner_up)
+      and judging.outranks(tried.entries(), runner_up, winner) {
+    advice(evening)?.change is not none
+  }
+
+  claim if verdict is :contested(_, runner_up)
+      and judging.decide(tried.entries()).winner() == runner_up {
+    advice(evening)?.change is some(change)
+      and evening.weights.notches_to(change) <= evening.weights.notches_to(slide)
+  }
+}
+
 fn contest_advice(entries: [Entry], winner: Size, runner_up: Size, weights: Weights) -> Advice {
   name = entries[runner_up].trick.name
   match judging.find_upset(entries, winner, runner_up, weights) {

@@ -1,5 +1,6 @@
 import ./example
 import ./guests { Spot }
+import ./model { Model }
 import ./scoring { Ratings }
 import ./tricks { Trick }
 
@@ -30,6 +31,25 @@ test "the advice says when no weight would help" {
     == "No single change of weight would put The Restless Queen ahead."
   expect advice_for([(4, 4)]) == "It is the only trick standing, so no weight can unseat it."
   expect advice_for([]) is none
+}
+
+// Ratings that are close together often tie.
+type Middling = Int where 2 <= it <= 4
+
+test "the advice is what a plain model gives, word for word" (
+  stars: [[Middling; 4]; 5],
+  weights: Weights,
+) {
+  var party = example.party()
+  for at, row in stars {
+    ratings = Ratings { surprise: row[0], reliability: row[1], reset: row[2], pocket: row[3] }
+    party.apply(:revise_trick(party.tricks[at], Trick { ..party.tricks[at], ratings }))
+  }
+
+  for criterion in Criterion.all {
+    party.apply(:reweigh(Reweighting { criterion, weight: weights.get(criterion) }))
+    expect advice(party)?.sentence == Model(party).advice()
+  }
 }
 
 test "a reason names everyone who would see, even if the secret was left blank" {
