@@ -36,8 +36,8 @@ MISTAKES = [
     Mistake("a guest jumps to the pointer", "dragging.stet",
             "held.origin.y + to.y - from.y", "to.y",
             "room.tests", "a guest who's held by the shoulder"),
-    Mistake("the advice names a third trick that's ruled out", "wording.stet",
-            " and not entries[at].is_ruled_out()", "",
+    Mistake("the advice names a third trick that's ruled out", "judging.stet",
+            "weights), at => not entries[at].is_ruled_out())", "weights), _ => true)",
             "verdict.tests", "the third trick that the sentence names"),
     Mistake("a guest jumps sideways to the pointer", "dragging.stet",
             "held.origin.x + to.x - from.x", "to.x",

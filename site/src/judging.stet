@@ -1,6 +1,6 @@
 // Which tricks the room rules out, which of the rest wins, and what would change that.
 import ./guests { Guest }
-import ./scoring { Part, Ratings, Reweighting, Weights }
+import ./scoring { Part, Reweighting, Weights }
 import ./tricks { Trick }
 
 // All that a trick's column shows. The witnesses are the guests who would see its secret.
@@ -10,7 +10,7 @@ pub data Entry { trick: Trick, parts: List<Part>, total: Int, witnesses: List<Gu
 pub type Verdict = no_winner | unopposed(winner: Size) | contested(winner: Size, runner_up: Size)
 
 // What one change of weight can do for the runner-up. With `passes_winner`, every change that takes
-// it past the winner leaves some third trick at least level with it.
+// it past the winner leaves some third trick ahead of it.
 pub type Upset = wins(Reweighting) | passes_winner(Reweighting) | out_of_reach
 
 pub fn Entry.is_ruled_out(self) -> Bool { not @witnesses.is_empty() }
@@ -35,19 +35,19 @@ pub fn assess(trick: Trick, weights: Weights, audience: [Guest]) -> Entry {
   }
 }
 
-// The highest total among the entries that qualify. A tie goes to the earlier one.
-fn best(entries: [Entry], qualifies: pure fn(Size) -> Bool) -> Size? {
-  claim if result is some(found) { found < entries.size and qualifies(found) }
-  claim every at in 0..entries.size {
+// The highest of the totals that qualify. A tie goes to the earlier one.
+fn best(totals: [Int], qualifies: pure fn(Size) -> Bool) -> Size? {
+  claim if result is some(found) { found < totals.size and qualifies(found) }
+  claim every at, total in totals {
     if qualifies(at) {
-      result is some(found) and (found == at or outranks(entries, found, at))
+      result is some(found) and (totals[found] > total or (totals[found] == total and found <= at))
     }
   }
 
   var leader: Size? = none
-  for at, entry in entries {
+  for at, total in totals {
     if not qualifies(at) { continue }
-    if leader is some(so_far) and entries[so_far].total >= entry.total { continue }
+    if leader is some(so_far) and totals[so_far] >= total { continue }
     leader = at
   }
 
@@ -61,7 +61,7 @@ pub fn favorite(entries: [Entry]) -> Size? {
     at < entries.size and every entry in entries { entry.total <= entries[at].total }
   }
 
-  best(entries, _ => true)
+  best(entries.map(entry => entry.total), _ => true)
 }
 
 spec fn is_safe(entries: [Entry], at: Int) -> Bool {
@@ -92,8 +92,9 @@ pub fn decide(entries: [Entry]) -> Verdict {
       }
   }
 
-  winner = best(entries, at => not entries[at].is_ruled_out()) else return :no_winner
-  match best(entries, at => at != winner and not entries[at].is_ruled_out()) {
+  totals = entries.map(entry => entry.total)
+  winner = best(totals, at => not entries[at].is_ruled_out()) else return :no_winner
+  match best(totals, at => at != winner and not entries[at].is_ruled_out()) {
     some(runner_up) => :contested(winner, runner_up)
     none => :unopposed(winner)
   }
@@ -106,28 +107,50 @@ pub fn Verdict.winner(self) -> Size? {
   }
 }
 
-pub spec fn Upset.change(self) -> Reweighting? {
+pub fn Upset.change(self) -> Reweighting? {
   match self {
     :wins(change) | :passes_winner(change) => change
     :out_of_reach => none
   }
 }
 
-spec fn would_pass(entry: Entry, other: Entry, weights: Weights) -> Bool {
-  scoring.total(entry.trick.ratings, weights) > scoring.total(other.trick.ratings, weights)
+// Drawing level is enough for the earlier of the two.
+spec fn would_pass(entries: [Entry], challenger: Int, rival: Int, weights: Weights) -> Bool {
+  ours = scoring.total(entries[challenger].trick.ratings, weights)
+  theirs = scoring.total(entries[rival].trick.ratings, weights)
+  ours > theirs or (ours == theirs and challenger < rival)
 }
 
-spec fn would_win(entries: [Entry], challenger: Size, weights: Weights) -> Bool {
+spec fn would_win(entries: [Entry], challenger: Int, weights: Weights) -> Bool {
   every at in 0..entries.size {
-    at == challenger
-      or not is_safe(entries, at)
-      or would_pass(entries[challenger], entries[at], weights)
+    at == challenger or not is_safe(entries, at) or would_pass(entries, challenger, at, weights)
   }
+}
+
+pub fn totals_under(entries: [Entry], weights: Weights) -> List<Int> {
+  entries.map(entry => scoring.total(entry.trick.ratings, weights))
+}
+
+pub fn winner_under(entries: [Entry], weights: Weights) -> Size? {
+  claim if result is some(winner) { is_safe(entries, winner) }
+  claim every at in 0..entries.size {
+    if is_safe(entries, at) { (result == at) == would_win(entries, at, weights) }
+  }
+
+  best(totals_under(entries, weights), at => not entries[at].is_ruled_out())
+}
+
+fn is_ahead(entries: [Entry], one: Size, other: Size, weights: Weights) -> Bool {
+  require one < entries.size and other < entries.size and one != other
+  claim result == would_pass(entries, one, other, weights)
+
+  best(totals_under(entries, weights), at => at == one or at == other) == one
 }
 
 // A change that wins the night for the runner-up is preferred to a smaller one that doesn't.
 pub fn find_upset(entries: [Entry], winner: Size, runner_up: Size, weights: Weights) -> Upset {
   require winner < entries.size and runner_up < entries.size
+  require winner != runner_up and not entries[runner_up].is_ruled_out()
 
   claim if result is :wins(change) { would_win(entries, runner_up, weights.after(change)) }
   claim every other: Reweighting {
@@ -137,46 +160,24 @@ pub fn find_upset(entries: [Entry], winner: Size, runner_up: Size, weights: Weig
   }
 
   claim if result is :passes_winner(change) {
-    would_pass(entries[runner_up], entries[winner], weights.after(change))
-      and every other: Reweighting {
-        if would_pass(entries[runner_up], entries[winner], weights.after(other)) {
-          weights.notches_to(change) <= weights.notches_to(other)
-        }
+    would_pass(entries, runner_up, winner, weights.after(change)) and every other: Reweighting {
+      if would_pass(entries, runner_up, winner, weights.after(other)) {
+        weights.notches_to(change) <= weights.notches_to(other)
       }
+    }
   }
 
   claim if result is :out_of_reach {
     every other: Reweighting {
-      not would_pass(entries[runner_up], entries[winner], weights.after(other))
+      not would_pass(entries, runner_up, winner, weights.after(other))
     }
   }
 
-  challenger = entries[runner_up].trick.ratings
-  if scoring.smallest_upset(challenger, rivals_of(entries, runner_up), weights) is some(change) {
-    return :wins(change)
-  }
+  winning = scoring.smallest_change(weights, tried => winner_under(entries, tried) == runner_up)
+  if winning is some(change) { return :wins(change) }
 
-  match scoring.smallest_upset(challenger, [entries[winner].trick.ratings], weights) {
+  match scoring.smallest_change(weights, tried => is_ahead(entries, runner_up, winner, tried)) {
     some(change) => :passes_winner(change)
     none => :out_of_reach
   }
-}
-
-fn rivals_of(entries: [Entry], challenger: Size) -> List<Ratings> {
-  claim every at in 0..entries.size {
-    if at != challenger and is_safe(entries, at) { result.has(entries[at].trick.ratings) }
-  }
-
-  claim every rival in result {
-    any at in 0..entries.size {
-      at != challenger and is_safe(entries, at) and rival == entries[at].trick.ratings
-    }
-  }
-
-  var rivals = List<Ratings>()
-  for at, entry in entries {
-    if at != challenger and not entry.is_ruled_out() { rivals.push(entry.trick.ratings) }
-  }
-
-  rivals
 }

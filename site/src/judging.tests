@@ -1,6 +1,6 @@
 import ./angles { Bearing, Wedge }
 import ./guests { Spot }
-import ./scoring { Rating }
+import ./scoring { Rating, Ratings }
 
 const even = Weights { surprise: 5, reliability: 5, reset: 5, pocket: 5 }
 const no_wedge = Wedge { start: 0, width: 0 }
@@ -34,9 +34,10 @@ test "a tie goes to the earlier entry" {
 }
 
 test "an upset that would hand the night to a third trick is passed over for one that doesn't" {
-  // Surprise at 6 makes these 62, 63 and 64. Reset time at 6 makes them 62, 63 and 61.
+  // Surprise at 6 makes these 62, 63 and 64. Reliability at 4 makes them 55, 57 and 57.
   entries = assess_all([trick([2, 5, 2, 3]), trick([3, 3, 3, 3]), trick([4, 3, 1, 4])])
-  expect find_upset(entries, 0, 1, even) == :wins(Reweighting { criterion: :reset, weight: 6 })
+  expect find_upset(entries, 0, 1, even)
+    == :wins(Reweighting { criterion: :reliability, weight: 4 })
 }
 
 test "a runner-up that's between two others can pass the winner, but only win if the third is out" {
@@ -49,4 +50,11 @@ test "a runner-up that's between two others can pass the winner, but only win if
 test "a runner-up that's better at something may still be too far behind" {
   entries = assess_all([trick([5, 5, 5, 1]), trick([1, 1, 1, 2])])
   expect find_upset(entries, 0, 1, even) == :out_of_reach
+}
+
+test "drawing level is enough for the earlier trick, but not for the later" {
+  (showy, steady) = (trick([5, 3, 3, 3]), trick([4, 3, 3, 3]))
+  change = Reweighting { criterion: :surprise, weight: 0 }
+  expect find_upset(assess_all([steady, showy]), 1, 0, even) == :wins(change)
+  expect find_upset(assess_all([showy, steady]), 0, 1, even) == :out_of_reach
 }

@@ -174,8 +174,10 @@ fn Model.advised_weights(self) -> List<Int>? {
 
 pub fn Model.advice(self) -> Text? {
   first = try @ranking().first()
-  second = @ranking().get(1) else return "It is the only trick standing, so no weight can unseat it."
-  weights = @advised_weights() else return "No single change of weight would put {second.name} ahead."
+  second =
+    @ranking().get(1) else return "It is the only trick standing, so no weight can unseat it."
+  weights =
+    @advised_weights() else return "No single change of weight would put {second.name} ahead."
 
   at = [0, 1, 2, 3].first_where(it => weights[it] != @weights[it]) else panic("nothing was slid")
   verb = if weights[at] < @weights[at] { "Lower" } else { "Raise" }
@@ -187,6 +189,7 @@ pub fn Model.advice(self) -> Text? {
     (true, false) => "{opening} goes ahead, {ours} to {theirs}."
     (true, true) => "{opening} draws level at {ours}, and wins as the earlier in the book."
     (false, false) => "{opening} passes it, {ours} to {theirs}, {though}."
-    (false, true) => "{opening} draws level at {ours}, and passes it as the earlier in the book, {though}."
+    (false, true) =>
+      "{opening} draws level at {ours}, and passes it as the earlier in the book, {though}."
   }
 }

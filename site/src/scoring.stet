@@ -86,23 +86,18 @@ pub fn parts(ratings: Ratings, weights: Weights) -> List<Part> {
   })
 }
 
-// Drawing level isn't enough.
-pub fn beats_all(challenger: Ratings, rivals: [Ratings], weights: Weights) -> Bool {
-  rivals.all(rival => total(challenger, weights) > total(rival, weights))
-}
-
-// The shortest move of one slider that puts the challenger ahead of every rival, if there is one.
-// Of two that are equally short, it gives the one for the earlier criterion.
-pub fn smallest_upset(challenger: Ratings, rivals: [Ratings], weights: Weights) -> Reweighting? {
-  claim if result is some(change) { beats_all(challenger, rivals, weights.after(change)) }
+// The shortest move of one slider that leaves weights that suffice, if there is one. Of two that
+// are equally short, it gives the one for the earlier criterion.
+pub fn smallest_change(weights: Weights, suffices: pure fn(Weights) -> Bool) -> Reweighting? {
+  claim if result is some(change) { suffices(weights.after(change)) }
   claim every other: Reweighting {
-    if beats_all(challenger, rivals, weights.after(other)) {
+    if suffices(weights.after(other)) {
       result is some(change) and weights.notches_to(change) <= weights.notches_to(other)
     }
   }
 
   every_reweighting()
-    .filter(change => beats_all(challenger, rivals, weights.after(change)))
+    .filter(change => suffices(weights.after(change)))
     .min_by(change => weights.notches_to(change))
 }
 

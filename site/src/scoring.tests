@@ -8,18 +8,23 @@ test "each part is a rating times its weight, and the total is their sum" {
   expect total(steady, weights) == 61
 }
 
-test "an upset has to do more than draw level" {
+fn change_to_outscore(challenger: Ratings, rival: Ratings, from: Weights) -> Reweighting? {
+  smallest_change(from, tried => total(challenger, tried) > total(rival, tried))
+}
+
+test "of two slides that are equally short, the earlier criterion's is chosen" {
   // Two notches off surprise would make it 57 each. Three more on reliability would work too.
-  expect smallest_upset(steady, [showy], weights) == Reweighting { criterion: :surprise, weight: 5 }
+  expect change_to_outscore(steady, showy, weights)
+    == Reweighting { criterion: :surprise, weight: 5 }
 }
 
 test "a weight may have to go to the end of its slider" {
   challenger = Ratings { ..showy, reliability: 1, reset: 2, pocket: 4 }
-  expect smallest_upset(challenger, [showy], weights)
+  expect change_to_outscore(challenger, showy, weights)
     == Reweighting { criterion: :pocket, weight: 10 }
 }
 
-test "no weight helps a trick that's better at nothing" (any_weights: Weights) {
-  expect smallest_upset(Ratings { ..showy, reset: 3 }, [showy], any_weights) is none
-  expect smallest_upset(showy, [showy], any_weights) is none
+test "no weight gives a higher total to a trick that's better at nothing" (any_weights: Weights) {
+  expect change_to_outscore(Ratings { ..showy, reset: 3 }, showy, any_weights) is none
+  expect change_to_outscore(showy, showy, any_weights) is none
 }

@@ -87,13 +87,6 @@ pub fn advice(evening: Evening) -> Advice? {
     result is some(given) and is_about(given, evening.entries(), winner, runner_up, evening.weights)
   }
 
-  // Whatever it offers really does put the runner-up ahead of the winner.
-  claim if result?.change is some(change) {
-    verdict is :contested(winner, runner_up)
-      and scoring.total(evening.tricks[runner_up].ratings, evening.weights.after(change))
-        > scoring.total(evening.tricks[winner].ratings, evening.weights.after(change))
-  }
-
   entries = evening.entries()
   match judging.decide(entries) {
     :no_winner => none
@@ -124,68 +117,101 @@ spec fn is_about(
     }
 }
 
+// What's foreseen for other weights is what the page shows once they're tried.
+proof fn foresight_comes_true(evening: Evening, tried: Evening) {
+  require tried.tricks == evening.tricks and tried.guests == evening.guests
+
+  claim tried.entries().size == evening.entries().size
+  claim every at, entry in evening.entries() {
+    tried.entries()[at].trick == entry.trick
+      and tried.entries()[at].is_ruled_out() == entry.is_ruled_out()
+      and tried.entries()[at].total == scoring.total(entry.trick.ratings, tried.weights)
+  }
+
+  claim judging.decide(tried.entries()).winner()
+    == judging.winner_under(evening.entries(), tried.weights)
+}
+
 // Advice would mislead him if he took it, and the same trick still won.
 pub proof fn taking_the_advice_unseats_the_winner(evening: Evening, tried: Evening) {
   require tried.tricks == evening.tricks and tried.guests == evening.guests
 
+  spec verdict = judging.decide(evening.entries())
   claim if advice(evening)?.change is some(change)
       and tried.weights == evening.weights.after(change) {
-    judging.decide(tried.entries()).winner() != judging.decide(evening.entries()).winner()
+    judging.decide(tried.entries()).winner() != verdict.winner()
+      and verdict is :contested(winner, runner_up)
+      and judging.outranks(tried.entries(), runner_up, winner)
   }
+
+  foresight_comes_true(evening, tried)
 }
 
 // It would mislead him too if he could find a slide that it had missed, or a shorter way to win.
-pub proof fn the_advice_misses_no_slide(evening: Evening, slide: Reweighting, tried: Evening) {
+pub proof fn the_advice_misses_no_slide(
+  evening: Evening,
+  given: Advice,
+  slide: Reweighting,
+  tried: Evening,
+) {
+  require advice(evening) == given
   require tried.tricks == evening.tricks and tried.guests == evening.guests
   require tried.weights == evening.weights.after(slide)
 
   spec verdict = judging.decide(evening.entries())
   claim if verdict is :contested(winner, runner_up)
       and judging.outranks(tried.entries(), runner_up, winner) {
-    advice(evening)?.change is not none
+    given.change is not none
   }
 
   claim if verdict is :contested(_, runner_up)
       and judging.decide(tried.entries()).winner() == runner_up {
-    advice(evening)?.change is some(change)
+    given.change is some(change)
       and evening.weights.notches_to(change) <= evening.weights.notches_to(slide)
   }
+
+  foresight_comes_true(evening, tried)
 }
 
 fn contest_advice(entries: [Entry], winner: Size, runner_up: Size, weights: Weights) -> Advice {
   name = entries[runner_up].trick.name
-  match judging.find_upset(entries, winner, runner_up, weights) {
-    :out_of_reach => Advice { sentence: "No single change of weight would put {name} ahead." }
-    :wins(change) => {
-      totals = totals_under(entries, weights.after(change))
-      outcome = "{name} goes ahead, {totals[runner_up]} to {totals[winner]}"
-      Advice { sentence: "{instruction(change, weights)}, and {outcome}.", change }
-    }
-    :passes_winner(change) => {
-      totals = totals_under(entries, weights.after(change))
-      outcome = "{name} passes it, {totals[runner_up]} to {totals[winner]}"
-      third = strongest_rival(entries, totals, runner_up)
-      snag = "{entries[third].trick.name} then has {totals[third]}"
-      Advice { sentence: "{instruction(change, weights)}, and {outcome}, though {snag}.", change }
-    }
+  upset = judging.find_upset(entries, winner, runner_up, weights)
+  change = upset.change()
+    else return Advice { sentence: "No single change of weight would put {name} ahead." }
+
+  tried = weights.after(change)
+  totals = judging.totals_under(entries, tried)
+  (ours, theirs) = (totals[runner_up], totals[winner])
+  outcome = if upset is :wins(_) {
+    winning(ours, theirs)
+  } else {
+    third = judging.winner_under(entries, tried) else panic("two tricks are still safe")
+    "{passing(ours, theirs)}, though {entries[third].trick.name} then has {totals[third]}"
   }
+
+  Advice { sentence: "{instruction(change, weights)}, and {name} {outcome}.", change }
+}
+
+fn winning(ours: Int, theirs: Int) -> Text {
+  if ours == theirs {
+    return "draws level at {ours}, and wins as the earlier in the book"
+  }
+
+  "goes ahead, {ours} to {theirs}"
+}
+
+fn passing(ours: Int, theirs: Int) -> Text {
+  if ours == theirs {
+    return "draws level at {ours}, and passes it as the earlier in the book"
+  }
+
+  "passes it, {ours} to {theirs}"
 }
 
 fn instruction(change: Reweighting, weights: Weights) -> Text {
   current = weights.get(change.criterion)
   verb = if change.weight > current { "Raise" } else { "Lower" }
   "{verb} {change.criterion.label} from {current} to {change.weight}"
-}
-
-fn totals_under(entries: [Entry], weights: Weights) -> List<Int> {
-  entries.map(entry => scoring.total(entry.trick.ratings, weights))
-}
-
-fn strongest_rival(entries: [Entry], totals: [Int], challenger: Size) -> Int {
-  rivals = List
-    .filled_by(entries.size, at => at)
-    .filter(at => at != challenger and not entries[at].is_ruled_out())
-  rivals.min_by(at => -totals[at]) else panic("the winner is always a rival")
 }
 
 pub fn numeral(position: Size) -> Text {
