@@ -97,8 +97,8 @@ pub fn advice(evening: Evening) -> Advice? {
   }
 }
 
-// The change is the one that's found for these two, and the sentence opens with that same change
-// and the runner-up's name.
+// The change is the one that's found for these two, and the sentence gives that same change,
+// the runner-up's name, and what comes of it.
 spec fn is_about(
   given: Advice,
   entries: [Entry],
@@ -108,9 +108,9 @@ spec fn is_about(
 ) -> Bool {
   given.change == judging.find_upset(entries, winner, runner_up, weights).change()
     and if given.change is some(change) {
-      given.sentence.starts_with(
-        "{instruction(change, weights)}, and {entries[runner_up].trick.name} "
-      )
+      foretold = outcome(entries, winner, runner_up, weights.after(change))
+      given.sentence
+        == "{instruction(change, weights)}, and {entries[runner_up].trick.name} {foretold}."
     } else {
       given.sentence
         == "No single change of weight would put {entries[runner_up].trick.name} ahead."
@@ -175,21 +175,52 @@ pub proof fn the_advice_misses_no_slide(
 
 fn contest_advice(entries: [Entry], winner: Size, runner_up: Size, weights: Weights) -> Advice {
   name = entries[runner_up].trick.name
-  upset = judging.find_upset(entries, winner, runner_up, weights)
-  change = upset.change()
+  change = judging.find_upset(entries, winner, runner_up, weights).change()
     else return Advice { sentence: "No single change of weight would put {name} ahead." }
 
-  tried = weights.after(change)
-  totals = judging.totals_under(entries, tried)
+  foretold = outcome(entries, winner, runner_up, weights.after(change))
+  Advice { sentence: "{instruction(change, weights)}, and {name} {foretold}.", change }
+}
+
+// What the runner-up does under these weights.
+fn outcome(entries: [Entry], winner: Size, runner_up: Size, weights: Weights) -> Text {
+  totals = judging.totals_under(entries, weights)
   (ours, theirs) = (totals[runner_up], totals[winner])
-  outcome = if upset is :wins(_) {
-    winning(ours, theirs)
-  } else {
-    third = judging.winner_under(entries, tried) else panic("two tricks are still safe")
-    "{passing(ours, theirs)}, though {entries[third].trick.name} then has {totals[third]}"
+  tonight = judging.winner_under(entries, weights) else panic("two tricks are still safe")
+  if tonight == runner_up { return winning(ours, theirs) }
+  "{passing(ours, theirs)}, though {entries[tonight].trick.name} then has {totals[tonight]}"
+}
+
+// Once he tries the weight, the page shows the totals that were quoted, and tonight's trick is the
+// third one that was named, or else the runner-up.
+pub proof fn the_outcome_comes_true(
+  evening: Evening,
+  winner: Size,
+  runner_up: Size,
+  tried: Evening,
+) {
+  require judging.decide(evening.entries()) == :contested(winner, runner_up)
+  require tried.tricks == evening.tricks and tried.guests == evening.guests
+
+  spec shown = tried.entries()
+  claim if outcome(evening.entries(), winner, runner_up, tried.weights) returns foretold {
+    judging.decide(shown).winner() is some(tonight)
+      and describes(foretold, shown, winner, runner_up, tonight)
   }
 
-  Advice { sentence: "{instruction(change, weights)}, and {name} {outcome}.", change }
+  foresight_comes_true(evening, tried)
+}
+
+spec fn describes(
+  words: Str,
+  shown: [Entry],
+  winner: Size,
+  runner_up: Size,
+  tonight: Size,
+) -> Bool {
+  (ours, theirs, third) = (shown[runner_up].total, shown[winner].total, shown[tonight])
+  if tonight == runner_up { return words == winning(ours, theirs) }
+  words == "{passing(ours, theirs)}, though {third.trick.name} then has {third.total}"
 }
 
 fn winning(ours: Int, theirs: Int) -> Text {
