@@ -157,3 +157,21 @@ test "nothing is saved while a piece is in hand, whatever key is pressed" {
   tab.press("left")
   expect tab.stored(:local, "evening") is not none
 }
+
+// The event that this fires has no button down, though the page has heard of no release.
+fn move_with_no_button(tab: BrowserTab, over: Str) { tab.fire_event(over, "pointermove") }
+
+test "a guest doesn't follow a mouse whose release went unreported" {
+  tab = open_tab("/")
+  tab.point_at(plan, 155.6, -109.0)
+  tab.pointer_down()
+  move_with_no_button(tab, css(".plan text", text: "sofa"))
+  expect tab.attribute("Uncle Ray", "aria-valuetext") == "55° right, 1.9 m away"
+  expect winner(tab) == "The Miser’s Farewell" and tab.is_disabled("Undo")
+
+  tab.pointer_up()
+  carry_uncle(tab, 197.0, 34.7)
+  tab.pointer_up()
+  expect tab.attribute("Uncle Ray", "aria-valuetext") == "100° right, 2.0 m away"
+  expect standings(tab)[0] == "Ruled out"
+}
