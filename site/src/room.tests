@@ -175,3 +175,44 @@ test "a guest doesn't follow a mouse whose release went unreported" {
   expect tab.attribute("Uncle Ray", "aria-valuetext") == "100° right, 2.0 m away"
   expect standings(tab)[0] == "Ruled out"
 }
+
+type Interruption = escape | move_over_plan | move_elsewhere | fresh_press
+
+test "a drag that's called off leaves the evening, Undo and Redo as they were" {
+  set_time_limit(120s)
+  tab = open_tab("/")
+  for pressed in ["left", "left", "ctrl+z"] { tab.press_in("Grandma", pressed) }
+  piece = each("Uncle Ray", "Wedge’s start", "Wedge’s end")
+  (shown, saved) = (tab.screen(), tab.stored(:local, "evening"))
+  place = tab.attribute(piece, "transform")
+
+  tab.hover(piece)
+  tab.pointer_down()
+  tab.point_at(plan, 270.0, 0.0)
+  expect tab.screen() != shown
+  match each(Interruption.all) {
+    :escape => tab.press("escape")
+    :move_over_plan => move_with_no_button(tab, plan)
+    :move_elsewhere => move_with_no_button(tab, css("body"))
+    :fresh_press => tab.fire_event(plan, "pointerdown")
+  }
+
+  expect tab.screen() == shown and tab.attribute(piece, "transform") == place
+
+  // Nor does it carry on when the button is next down.
+  tab.point_at(plan, 260.0, 10.0)
+  tab.pointer_up()
+  expect tab.screen() == shown and tab.stored(:local, "evening") == saved
+  tab.click("Undo")
+  expect tab.attribute("Grandma", "aria-valuenow") == "318" and tab.is_disabled("Undo")
+}
+
+test "a mouse that moves meanwhile doesn't call off a finger's drag" {
+  tab = open_tab("/")
+  tab.finger_down(plan, 155.6, -109.0)
+  tab.finger_move(plan, 200.0, 0.0)
+  move_with_no_button(tab, plan)
+  tab.finger_move(plan, 270.0, 0.0)
+  tab.finger_up()
+  expect tab.attribute("Uncle Ray", "aria-valuetext") == "90° right, 2.7 m away"
+}
