@@ -1,4 +1,5 @@
 // Moving things about the plan, by the pointer or by the arrow keys.
+import browser
 import ./angles { Edge, EdgeDrag }
 import ./geometry { Point, sheet }
 import ./guests { Guest }
@@ -48,6 +49,20 @@ pub fn release(event: PointerEvent) {
 pub fn cancel() {
   @grip = none
   party.drop_trial()
+}
+
+// A menu can swallow a release. A mouse that then moves with no button down, or presses afresh, has
+// already let go. That may happen anywhere on the page, and these hear of it before the plan does.
+task watch_for_lost_releases {
+  run while @grip is not none
+
+  document.on_pointermove(event => if event.buttons == 0 { give_up_on(event) }, capture: true)
+  document.on_pointerdown(event => give_up_on(event), capture: true)
+  await until @grip is none
+}
+
+fn give_up_on(event: browser.PointerEvent) {
+  if event.pointer_type == "mouse" and @grip?.pointer == event.pointer_id { cancel() }
 }
 
 fn point_under(event: PointerEvent) -> Point {
