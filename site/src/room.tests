@@ -216,3 +216,20 @@ test "a mouse that moves meanwhile doesn't call off a finger's drag" {
   tab.finger_up()
   expect tab.attribute("Uncle Ray", "aria-valuetext") == "90° right, 2.7 m away"
 }
+
+fn rename_ivy(tab: BrowserTab, name: Str) {
+  tab.click("Guest list")
+  tab.type("Name of Little Ivy", name)
+  tab.click("Done")
+}
+
+test "a long name by the left wall isn't cut off on a phone" {
+  tab = open_tab("/")
+  tab.resize(360, 800)
+  rename_ivy(tab, "Grandmamma Rosamund")
+  tab.point_at(plan, -174.3, 15.3)
+  tab.pointer_down()
+  tab.point_at(plan, -320.0, 0.0)
+  tab.pointer_up()
+  expect tab.bounding_box(css(".guest text", text: "Grandmamma Rosamund")).x >= 0.0
+}
