@@ -233,3 +233,24 @@ test "a long name by the left wall isn't cut off on a phone" {
   tab.pointer_up()
   expect tab.bounding_box(css(".guest text", text: "Grandmamma Rosamund")).x >= 0.0
 }
+
+test "a name is on the floor, clear of where a ◆ can be, by each wall and in each corner" {
+  set_time_limit(120s)
+  name = each("Al", "Grandmamma Rosamund", "WWWWWWWWWWWWWWWWWWWW")
+  tab = open_tab("/")
+  tab.resize(each(360, 1280), 800)
+  rename_ivy(tab, name)
+  tab.point_at(plan, -174.3, 15.3)
+  tab.pointer_down()
+
+  floor = tab.bounding_box(css(".plan .floor"))
+  margin = tab.bounding_boxes(css(".handle path"))[0].width / 2.0
+  for x in [-320.0, 0.0, 320.0] {
+    for y in [-240.0, 0.0, 70.0, 110.0] {
+      tab.point_at(plan, x, y)
+      label = tab.bounding_box(css(".guest text", text: name))
+      expect floor.x + margin <= label.x <= floor.x + floor.width - margin - label.width
+      expect floor.y + margin <= label.y <= floor.y + floor.height - margin - label.height
+    }
+  }
+}
