@@ -11,7 +11,7 @@ pub data Bounds { ahead: F64, aside: F64, behind: F64 }
 pub const sheet = Bounds { ahead: 255.0, aside: 335.0, behind: 150.0 }
 pub const walls = Bounds { ahead: 240.0, aside: 320.0, behind: 135.0 }
 
-// Guests keep far enough from the walls to leave room for their names.
+// Guests keep far enough from the walls to be drawn whole.
 const standing_room = Bounds { ahead: 212.0, aside: 285.0, behind: 98.0 }
 
 // How far away a guest may stand at each bearing. It's worked out by the build, so that browsers

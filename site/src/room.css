@@ -26,8 +26,16 @@
     font-size: 14px;
     font-weight: 600;
     text-anchor: middle;
+
+    /* It slides in from a side wall as far as it must. Here 50% is half of its own width. */
+    transform-box: fill-box;
+    transform: translateX(
+      clamp(50% - var(--room-left) / var(--enlarged), 0px, var(--room-right) / var(--enlarged) - 50%)
+    );
   }
 }
+
+.body { --enlarged: 1; scale: var(--enlarged) }
 
 .reach { fill: transparent; stroke: none }
 :hover > .body > .reach { fill: #2b21181a }
@@ -42,5 +50,5 @@
 }
 
 @media (width < 34rem) {
-  .body { scale: 1.45 }
+  .body { --enlarged: 1.45 }
 }

@@ -1,6 +1,6 @@
 // The plan of the room, with every trick's wedge and every guest.
 import ./dragging
-import ./geometry
+import ./geometry { Point, walls }
 import ./guest_list { GuestList }
 import ./guests { Guest }
 import ./judging
@@ -79,7 +79,27 @@ view Token(guest: Guest) {
         <path class="head" d="M-3 9.5 a9 9 0 1 1 6 0 l-3 5 z"/>
         <path class="hair" d="M-8.8 3 a9 9 0 1 1 17.6 0 q-6 -1 -8 -4 q-3 3 -9.6 4"/>
       </g>
-      <text y="31">{guest.name}</text>
+      <NameTag name={guest.name} point={@point}/>
     </g>
   </g>
+}
+
+// A ◆ on a wall covers this much of the floor, and a name reaches this far below its guest. Both
+// are measured on a phone, where they're drawn largest.
+const handle_overhang = 20.0
+const name_depth = 52.0
+
+// By the back wall a name goes above its guest. Only the browser knows how wide it is, so the style
+// sheet is told how much room there is on each side.
+view NameTag(name: Str, point: Point) {
+  reach = walls.aside - handle_overhang
+  fits_below = point.y + name_depth <= walls.behind - handle_overhang
+
+  <text
+    y={if fits_below { 31 } else { -23 }}
+    style.--room-left="{(reach + point.x).round()}px"
+    style.--room-right="{(reach - point.x).round()}px"
+  >
+    {name}
+  </text>
 }
