@@ -41,6 +41,24 @@ test "a save that breaks the rules is set aside, and the page says so" {
   expect tab.stored(:local, "evening.unread") == text.replace(sound, damaged)
 }
 
+test "a save with no ids left refuses a new trick and a new guest, and says why" {
+  tab = open_tab("/")
+  tab.type("Weight of Surprise", "10")
+  text = tab.stored(:local, "evening") else panic("nothing was saved")
+  spent = text.replace(`"next_id":11`, `"next_id":9223372036854775807`)
+  tab.store(:local, "evening", spent)
+  tab.reload()
+
+  reason = "This evening has no numbers left for new tricks or guests. Restore the example to start afresh."
+  add_trick(tab, "One")
+  expect tab.texts(role(:alert)) == [reason]
+  tab.click("Cancel")
+  tab.click("Guest list")
+  tab.type("New guest’s name", "Nan")
+  tab.click("Invite")
+  expect tab.texts(role(:alert)) == [reason] and tab.stored(:local, "evening") == spent
+}
+
 // This is cut from a save by the first release. Uncle Ray is against the back wall, and a trick has
 // a guest's name.
 const early_save = `{"tricks":[{"id":11,"name":"Grandma","effect":"","secret":"","figure":"hat",`
