@@ -74,6 +74,9 @@ pub spec fn keeps_ratings(was: Evening, now: Evening) -> Bool {
 // Another tab may have removed or revised what a step names, or taken its name or the last place.
 // It then does nothing, and nor does one that would put a guest outdoors.
 pub fn Evening.apply(edit self, step: Step) {
+  // Whatever was saved, no step ends in "Something went wrong".
+  claim never panics
+
   // Nothing that's done to the weights or the guests touches a trick, or its ratings.
   claim if step is :reweigh(_)
       | :invite(_, _)
