@@ -12,6 +12,9 @@ import ./tricks { Trick }
 pub const max_tricks = 8
 pub const max_guests = 20
 
+// Only a save that's edited by hand gets its counter this far.
+const end_of_ids = Int.max_value()
+
 // A saved evening is tested against these claims as it's read, and set aside if it breaks one.
 pub type Evening {
   pub readonly tricks: List<Trick>,
@@ -108,7 +111,7 @@ pub fn Evening.apply(edit self, step: Step) {
     :reweigh(change) => @weights = @weights.after(change)
     :invite(name, spot) => {
       if @guests.size == max_guests or not names.is_free(name, @guest_names()) { return }
-      if not geometry.is_indoors(spot) { return }
+      if @next_id == end_of_ids or not geometry.is_indoors(spot) { return }
       @guests.push(Guest { id: @next_id, name, spot })
       @next_id += 1
     }
@@ -123,6 +126,7 @@ pub fn Evening.apply(edit self, step: Step) {
     :remove_guest(id) => @guests.retain(guest => guest.id != id)
     :add_trick(trick) => {
       if @tricks.size == max_tricks or not names.is_free(trick.name, @trick_names()) { return }
+      if @next_id == end_of_ids { return }
       @tricks.push(Trick { ..trick, id: @next_id })
       @next_id += 1
     }
@@ -148,6 +152,9 @@ pub fn Evening.adjust(edit self, step: Step) {
 // Why a form's step would be refused, if it would.
 pub fn Evening.objection(self, step: Step) -> Text? {
   match step {
+    :invite(_, _) | :add_trick(_) if @next_id == end_of_ids =>
+      "This evening has no numbers left for new tricks or guests. "
+        + "Restore the example to start afresh."
     :invite(_, _) if @guests.size == max_guests => "There’s no room. Send someone home first."
     :invite(_, spot) if not geometry.is_indoors(spot) => "That spot is outdoors."
     :invite(name, _) => names.problem(name, @guest_names())
@@ -181,6 +188,7 @@ spec fn guests_after(evening: Evening, step: Step) -> [Guest] {
   match step {
     :invite(name, spot)
       if present.size < max_guests
+        and evening.next_id < Int.max_value()
         and geometry.is_indoors(spot)
         and suits_guest(present, evening.next_id, name) =>
           present + [Guest { id: evening.next_id, name, spot }]
@@ -197,8 +205,10 @@ spec fn tricks_after(evening: Evening, step: Step) -> [Trick] {
   book = evening.tricks
   match step {
     :add_trick(added)
-      if book.size < max_tricks and suits_trick(book, evening.next_id, added.name) =>
-        book + [Trick { ..added, id: evening.next_id }]
+      if book.size < max_tricks
+        and evening.next_id < Int.max_value()
+        and suits_trick(book, evening.next_id, added.name) =>
+          book + [Trick { ..added, id: evening.next_id }]
     :revise_trick(seen, revised) if suits_trick(book, seen.id, revised.name) =>
       book.map(trick => if trick == seen { Trick { ..revised, id: seen.id } } else { trick })
     :set_wedge(id, wedge) =>

@@ -44,6 +44,15 @@ test "the room and the book fill up" {
   expect (party.guests.size, party.tricks.size) == (20, 8)
 }
 
+test "the last id is given out, and after that only what needs a new one is refused" {
+  var party = Evening { ..example.party(), next_id: Int.max_value() - 1 }
+  party.apply(:invite("Nan", behind_sofa))
+  party.apply(:invite("Pop", behind_sofa))
+  party.apply(:add_trick(Trick { ..party.tricks[0], name: "Another" }))
+  party.apply(:move_guest(6, behind_sofa))
+  expect (party.guests.size, party.tricks.size) == (6, 5) and party.guests[0].spot == behind_sofa
+}
+
 test "no two tricks or guests ever share an id" (steps: List<Step>) {
   var party = example.party()
   for step in steps { party.apply(step) }

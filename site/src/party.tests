@@ -49,7 +49,8 @@ test "a save with no ids left refuses a new trick and a new guest, and says why"
   tab.store(:local, "evening", spent)
   tab.reload()
 
-  reason = "This evening has no numbers left for new tricks or guests. Restore the example to start afresh."
+  reason = "This evening has no numbers left for new tricks or guests. "
+    + "Restore the example to start afresh."
   add_trick(tab, "One")
   expect tab.texts(role(:alert)) == [reason]
   tab.click("Cancel")
