@@ -56,3 +56,22 @@ test "each safe trick says how far it is behind the winner" {
   tab.type("Weight of Reset time", "0")
   expect tab.texts(css(".ink-0 .gap")) == ["2 points behind."]
 }
+
+// A rule takes up a pixel, so one at the start of a row pushes that column's text out of line.
+test "no row of columns starts with a rule, however they wrap" {
+  set_time_limit(120s)
+  tab = open_tab("/")
+  for name in ["Six", "Seven", "Eight"] {
+    tab.click("Add a trick")
+    tab.type("Name", name)
+    tab.click("Save")
+    for (width, is_printing) in [(700, true), (1100, true), (1100, false), (1280, false)] {
+      tab.resize(width, 800)
+      tab.set_printing(is_printing)
+      heads = tab.bounding_boxes(css(".entry header"))
+      for at in 1..heads.size {
+        if heads[at].y > heads[at - 1].y { expect heads[at].x == heads[0].x }
+      }
+    }
+  }
+}
