@@ -27,7 +27,9 @@ h2 { flex: 1 }
   text-align: center;
   transition: background-color 0.25s;
 
-  & + & { border-left: 1px solid var(--hairline) }
+  /* A rule lies just outside its column, so .entries cuts off one that would start a row. The
+     winner has its frame instead. */
+  & + &:not(.is-winner) { margin-left: -1px; border-left: 1px solid var(--hairline) }
 }
 
 .numeral { color: var(--ink) }
