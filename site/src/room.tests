@@ -165,7 +165,7 @@ test "a guest doesn't follow a mouse whose release went unreported" {
   tab = open_tab("/")
   tab.point_at(plan, 155.6, -109.0)
   tab.pointer_down()
-  move_with_no_button(tab, css(".plan text", text: "sofa"))
+  move_with_no_button(tab, css(".sofa"))
   expect tab.attribute("Uncle Ray", "aria-valuetext") == "55° right, 1.9 m away"
   expect winner(tab) == "The Miser’s Farewell" and tab.is_disabled("Undo")
 
@@ -252,5 +252,14 @@ test "a name is on the floor, clear of where a ◆ can be, by each wall and in e
       expect floor.x + margin <= label.x <= floor.x + floor.width - margin - label.width
       expect floor.y + margin <= label.y <= floor.y + floor.height - margin - label.height
     }
+  }
+}
+
+test "on the first screen, no guest or name runs into the sofa" {
+  tab = open_tab("/")
+  for width in [360, 1280] {
+    tab.resize(width, 800)
+    sofa = tab.bounding_box(css(".sofa"))
+    expect not tab.bounding_boxes(css(".guest")).any(guest => guest.overlaps(sofa))
   }
 }
