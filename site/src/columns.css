@@ -142,10 +142,11 @@ li {
   font-size: 0.95rem;
   text-align: left;
 
+  /* A raised capital keeps its word's baseline and spacing, where a dropped one would split it. */
   &::first-letter {
-    initial-letter: 2;
-    margin-right: 0.3em;
     color: var(--ink);
+    font-size: 1.7em;
+    line-height: 1;
   }
 }
 

@@ -45,7 +45,7 @@ view Furniture() {
     <path d="M-55 -240 v26 h110 v-26 M-36 -240 v20 h72 v-20"/>
     <text y="-225">"hearth"</text>
 
-    <g class="sofa" transform="translate(205 -40) rotate(90)">
+    <g class="sofa" transform="translate(205 30) rotate(90)">
       <rect x="-80" y="-30" width="160" height="58" rx="10"/>
       <path d="M-66 28 v-44 h132 v44 M-22 -16 v44 M22 -16 v44"/>
       <text y="10">"sofa"</text>
