@@ -10,13 +10,6 @@ It's written in Stet, whose pages are experimental and have been tried mostly in
     stet release        # writes the site to site/dist
     slow/plant-mistakes # plants mistakes that once got past the tests, and sees each caught
 
-## Questions for the owner
-
-- **Does winning a tie count as being ahead?** The advice asks for a strictly higher total, but a tie goes to the earlier trick. So a smaller slide than the one advised can change the winner, and so can a slide when none is advised. To see it, rate The Restless Queen 5 for reset time and pocket space. The page says that no single change would put The Miser’s Farewell ahead, yet Reliability at 0 makes it tonight's trick. The advice could offer such a change as "draws level, and wins".
-- **Should a damaged save be mended?** One broken rule sets the whole evening aside, and the page has no way to bring its text back. It could keep the sound tricks, or offer the text as a file.
-- **Should *Tear it out* ask first?** It relies on Undo, which a reload or another tab's change wipes.
-- **Is the browser's plain storage enough?** Stet says that a browser that's killed can lose its last minute of saves. Its sturdier area would mean moving what people have saved.
-
 ## Using it
 
 - **Place the guests** by dragging them about the plan. Try Uncle Ray behind the sofa. *Guest list* invites, renames and removes them.
@@ -34,30 +27,38 @@ These are proved for every evening, of calls that return. The files are in site/
 | Every trick has a column, in the book's order. It's marked "Ruled out", with a reason, exactly when a guest stands in its wedge, however well it scores. The guests held against it are just those who do, and the reason names each. | angles, judging, placings, wording | The rest of the reason's wording is only tested. |
 | Each total is the sum of its four parts, and each part is a rating times its weight. | scoring, judging | The label beside each part is only tested. |
 | A slide, a drag, an arrow key on the plan, *Try that weight* and the guest list alter no rating. Their handlers, and any that's added later, can only save by one function, unless they call Undo, Redo or *Restore the example*. They only pass it steps that keep every rating. | app, party, evening | A trick's form, Undo, Redo and *Restore the example* may alter ratings. They're only tested, as are which keys mean Undo, and that one function's call to the browser's storage. The claims on handlers assume Stet's experimental model of a page. |
-| Each step does just what was asked, and leaves the other tricks, guests and weights as they were. It does nothing only if there's no room, its name is blank or taken, its spot is outdoors, or what it's about has gone. A trick is replaced or torn out only if it's still just as the step says he saw it. | evening | That a control asks for the right step is only tested. |
-| A trick or a guest's name that he has written is either kept, or refused with a reason and nothing changed. | evening | That a form asks for that reason and shows it is only tested. |
+| Each step does just what was asked, and leaves the other tricks, guests and weights as they were. It does nothing only if there's no room or no id left, its name is blank or taken, its spot is outdoors, or what it's about has gone. A trick is replaced or torn out only if it's still just as the step says he saw it. | evening | That a control asks for the right step is only tested. |
+| A trick or a guest's name that he has written is either kept, or refused with a reason and nothing changed. Applying a step never panics, whatever evening was saved. | evening | That a form asks for that reason and shows it is only tested. |
 | No guest stands in the winner's wedge. If any trick is safe there's a winner, and no safe trick has a higher total. The runner-up is the next best safe one, and their columns are the ones so marked. | evening, judging, placings | The margins, the tally and the note on a fallen favorite are only tested. |
-| The change of weight that's offered puts the real runner-up strictly ahead of the real winner, which then no longer wins. It's the smallest that wins outright, or failing that the smallest that passes the winner. If there's a runner-up, none is offered only if there's none on the sliders. The sentence is about that change and that runner-up, and *Try that weight* sets no weight but one that was offered. | scoring, judging, wording, app | The words for the change, the totals that the sentence quotes, and any third trick that it names are only tested. |
+| The change of weight that's offered puts the real runner-up ahead of the real winner, which then no longer wins. It's the smallest that makes the runner-up tonight's trick, or failing that the smallest that passes the winner. If there's a runner-up, none is offered only if no position of any one slider would place it above the winner. *Try that weight* sets no weight but one that was offered. | scoring, judging, wording, app | The choice among equally small changes is only tested. |
+| The sentence is about that change and that runner-up. The totals that it quotes are those of the columns once the change is made, and it names a third trick exactly when that's then tonight's trick. | wording | The words for the change, and the phrase that sets out the two totals, as "draws level" or "goes ahead", are only tested. |
 | A ◆ lands where it's sent, and the other edge stays put. If it meets that edge it stops, however long the drag, and the wedge never opens or closes by more than the pointer has turned. | angles | Turning the pointer's position into a bearing, and keeping hold of a drag between events, are only tested. |
 | The right mouse button takes hold of nothing. | dragging | This assumes Stet's model of a page too. |
 | No two tricks, and no two guests, share a name or an id. No name is blank, and every guest is indoors. | evening | Which names count as blank or alike, the tidying of a typed name, and where the walls are, are only tested. |
 
 **Checked at run time.** A saved evening is tested as it's read, against that last rule and the limits on its numbers. If it fails, the page says so and shows the example.
 
-**Only tested,** besides the last column: that the page shows these results, the drawing of the plan, the forms, saving, Undo, and use in two tabs, even when one has slept through the other's save. One test makes generated changes on the page, and compares its ratings, totals, standings and reasons with a plain model's (model.tests).
+**Only tested,** besides the last column: that the page shows these results, the drawing of the plan, the forms, saving, Undo, calling off a drag, and use in two tabs, even when one has slept through the other's save. One test makes generated changes on the page, and compares its ratings, totals, standings, reasons and advice with a plain model's (model.tests).
 
-**Neither proved nor tested:** a drag whose release the browser never reports, as may happen when a Mac's Ctrl+click opens a menu.
+**Neither proved nor tested:** dragging by pen, and the look of each entry's raised capital, which a test can't measure.
 
 ## Where the brief was silent
 
 - A guest is a point, at the middle of their head, at a whole number of degrees from you. On a wedge's edge counts as in it.
 - A wedge reaches the walls. Neither distance, furniture nor another guest hides a secret. The room, and your place in it, are fixed.
-- A tie goes to the trick that's earlier in the book, and the page says so.
-- If the change that takes the runner-up past the winner leaves a third trick as high, the sentence says that too.
+- One trick is ahead of another when it has the higher total, or the same total and is earlier in the book. The page says when a tie decides, and the advice counts a won tie.
+- Of equally small changes of weight, the advice gives the one on the earlier slider, and lowers it if either way would do.
+- If the advised change would make a third trick tonight's, the sentence names it.
+- A guest's name slides in from a side wall, and goes above them by the back wall, so that it shows whole unless it's wider than the room.
+- A mouse that moves with no button down, or presses afresh, calls off its drag as Escape does. That leaves the evening and Undo as they were.
 - The book holds 8 tricks and the room 20 guests. Each needs a name of its own, whatever its case or the width of its spaces, though a trick may have a guest's. Names that only look alike, as with letters from two alphabets, count as different.
-- A saved evening that breaks a rule is set aside whole, and not mended. At the next save its text is kept in the browser, under "evening.unread".
+- A saved evening that breaks a rule is set aside whole. It's neither mended nor offered as a file. At the next save its text is kept in the browser, under "evening.unread".
+- A save that has been edited to leave no ids still opens, and refuses a new trick or guest with a reason.
+- The evening is kept in the browser's plain storage, so a browser that's killed can lose its last minute of saves.
+- *Tear it out* doesn't ask first, since Undo brings the trick back.
 - If another tab changes or tears out a trick whose form is open, Save adds the form's version as a new entry, which needs its own name and room in the book.
 - Escape and a reload ask before they lose a half-written trick. *Cancel* doesn't.
+- Escape abandons the renaming of a guest, and a reload drops a guest's name that was only typed.
 - A change that ends where it began is no step to undo.
 - Undo's history is forgotten at a reload, or when another tab changes the evening.
 
