@@ -107,7 +107,7 @@ pub fn Verdict.winner(self) -> Size? {
   }
 }
 
-pub fn Upset.change(self) -> Reweighting? {
+pub spec fn Upset.change(self) -> Reweighting? {
   match self {
     :wins(change) | :passes_winner(change) => change
     :out_of_reach => none

@@ -175,11 +175,13 @@ pub proof fn the_advice_misses_no_slide(
 
 fn contest_advice(entries: [Entry], winner: Size, runner_up: Size, weights: Weights) -> Advice {
   name = entries[runner_up].trick.name
-  change = judging.find_upset(entries, winner, runner_up, weights).change()
-    else return Advice { sentence: "No single change of weight would put {name} ahead." }
-
-  foretold = outcome(entries, winner, runner_up, weights.after(change))
-  Advice { sentence: "{instruction(change, weights)}, and {name} {foretold}.", change }
+  match judging.find_upset(entries, winner, runner_up, weights) {
+    :out_of_reach => Advice { sentence: "No single change of weight would put {name} ahead." }
+    :wins(change) | :passes_winner(change) => {
+      foretold = outcome(entries, winner, runner_up, weights.after(change))
+      Advice { sentence: "{instruction(change, weights)}, and {name} {foretold}.", change }
+    }
+  }
 }
 
 // What the runner-up does under these weights.
