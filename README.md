@@ -13,10 +13,19 @@ It's written in Stet, whose pages are experimental and have been tried mostly in
 ## Using it
 
 - **Place the guests** by dragging them about the plan. Try Uncle Ray behind the sofa. *Guest list* invites, renames and removes them.
+- **Turn** by dragging your figure, or the arrow in front of it, up to 60° either side of the hearth. A column says how near a guest is to seeing its trick, or which way to turn, and *Try that turn* makes that turn.
 - **Slide the weights,** from 0 to 10. The sentence under the winner names the change of one weight that would put the runner-up ahead, and *Try that weight* makes it.
 - **Adjust a wedge** by choosing its numeral under the plan, and dragging a ◆ along the wall. It stops at the other edge, and waits there until you drag it back the way it came.
 - **Write your own tricks** with *Add a trick* or *Revise*. Ratings go from 1 to 5, and higher is always better, so a 5 for reset time is instant. A wedge of no width means that a trick is safe from every side.
-- **By the keyboard,** Left and Right move a guest or a ◆ round you by 5°, or by 1° with Shift. Up and Down take a guest farther or nearer. The arrows leave alone a piece that's being dragged. Escape cancels a drag, and Ctrl+Z undoes a change.
+- **By the keyboard,** Left and Right turn you, or move a guest or a ◆ round you, by 5°, or by 1° with Shift. Up and Down take a guest farther or nearer. The arrows leave alone a piece that's being dragged. Escape cancels a drag, and Ctrl+Z undoes a change.
+
+## Turning, and room to spare
+
+- You face a whole degree, at most 60° from the hearth. Every wedge turns with you, while the room and the guests stay put. Directions in words are from the way you face, and a newcomer is placed in front of you.
+- Your facing is saved, and a turn is one step of Undo. The example, and an evening that was saved without a facing, face the hearth. A save beyond the limit is damaged.
+- A safe trick's room to spare is the fewest degrees between any guest and either edge of its wedge. Of equally near guests, the earlier on the list is named. Under 10° is a close call, which is repeated under the winner if it's the winner's, and alters no standing. With no guests, or no wedge, nothing is said.
+- A trick that's ruled out or a close call is offered the smallest turn that leaves it 10° to spare, or failing that the smallest that leaves it safe with the most to spare. Of two equally small, it's the one to the right. A close call that no turn would better gets no offer, and a trick that's ruled out at every facing says "No turn would hide it."
+- The verdict repeats the turn of the ruled-out trick that's ahead of all others that a turn would hide, if it's ahead of the winner too, or there's no winner.
 
 ## The rules, and what's proved
 
@@ -45,11 +54,11 @@ These are proved for every evening, of calls that return. The files are in site/
 ## Where the brief was silent
 
 - A guest is a point, at the middle of their head, at a whole number of degrees from you. On a wedge's edge counts as in it.
-- A wedge reaches the walls. Neither distance, furniture nor another guest hides a secret. The room, and your place in it, are fixed.
+- A wedge reaches the walls. Neither distance, furniture nor another guest hides a secret. The room, and where you stand in it, are fixed.
 - One trick is ahead of another when it has the higher total, or the same total and is earlier in the book. The page says when a tie decides, and the advice counts a won tie.
 - Of equally small changes of weight, the advice gives the one on the earlier slider, and lowers it if either way would do.
 - If the advised change would make a third trick tonight's, the sentence names it.
-- A guest's name slides in from a side wall, and goes above them by the back wall, so that it shows whole unless it's wider than the room.
+- A guest's name slides in from a side wall, and goes above them by the back wall, so that it shows whole unless it's wider than the room. The name of a guest who's pointed at, focused or dragged shows on top of the others.
 - A mouse that moves with no button down, or presses afresh, calls off its drag as Escape does. That leaves the evening and Undo as they were.
 - The book holds 8 tricks and the room 20 guests. Each needs a name of its own, whatever its case or the width of its spaces, though a trick may have a guest's. Names that only look alike, as with letters from two alphabets, count as different.
 - A saved evening that breaks a rule is set aside whole. It's neither mended nor offered as a file. At the next save its text is kept in the browser, under "evening.unread".
