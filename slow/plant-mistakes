@@ -85,7 +85,7 @@ MISTAKES = [
             "wedge={Wedge { ..wedge, start: wedge.end() }} inner={radius}",
             "room.tests", "a wedge is drawn between its two edges"),
     Mistake("the form previews the saved wedge", "wedge_fields.stet",
-            "wedge={trick.wedge}", "wedge={party.current.tricks[position].wedge}",
+            "wedge={trick.wedge.", "wedge={party.current.tricks[position].wedge.",
             "editor.tests", "the form tries a wedge on the guests"),
 ]
 

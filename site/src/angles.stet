@@ -1,8 +1,14 @@
 // Directions from the magician, and the wedges of them from which a secret shows. They're all whole
 // degrees, so whether someone stands in a wedge never hangs on how a float was rounded.
 
-// Degrees clockwise from straight ahead, so 90 is at his right hand and 180 is behind him.
+// Degrees clockwise from straight ahead, so 90 is to the right and 180 is behind. In the room,
+// ahead is the hearth. In a trick's own wedge, and in words, it's the way that he faces.
 pub type Bearing = Int where 0 <= it < 360
+
+// Degrees to the right of the hearth, or to its left if they're negative.
+pub type Facing = Int where -max_facing <= it <= max_facing
+
+pub const max_facing = 60
 
 pub type Width = Int where 0 <= it <= 360
 
@@ -19,6 +25,12 @@ pub fn turned(bearing: Bearing, degrees: Int) -> Bearing {
 
 // Degrees clockwise from one bearing to another, going the short way round.
 fn short_turn(from: Bearing, to: Bearing) -> Int { (to - from + 180).floor_mod(360) - 180 }
+
+// A bearing in the room, as it is from the way that he faces.
+pub fn relative(bearing: Bearing, facing: Facing) -> Bearing { turned(bearing, -facing) }
+
+// Where a trick's wedge falls in the room.
+pub fn Wedge.cast(self, facing: Facing) -> Wedge { Wedge { ..self, start: turned(@start, facing) } }
 
 pub fn Wedge.middle(self) -> Bearing { turned(@start, @width / 2) }
 pub fn Wedge.end(self) -> Bearing { turned(@start, @width) }
@@ -93,4 +105,10 @@ pub fn Wedge.covers(self, bearing: Bearing) -> Bool {
 // Someone who walks from one edge to the other is in the wedge at every step.
 pub proof fn a_wedge_has_no_gaps(wedge: Wedge, degrees: Width) {
   claim if wedge.width > 0 and degrees <= wedge.width { wedge.covers(turned(wedge.start, degrees)) }
+}
+
+// The plan turns the wedge, and the words turn the guest's direction. They never disagree.
+pub proof fn a_wedge_turns_with_him(wedge: Wedge, facing: Facing, bearing: Bearing) {
+  claim relative(bearing, facing) == (bearing - facing).floor_mod(360)
+  claim wedge.cast(facing).covers(bearing) == wedge.covers(relative(bearing, facing))
 }

@@ -36,7 +36,10 @@ pub fn follow(event: PointerEvent) {
   target = Point { x: held.origin.x + to.x - from.x, y: held.origin.y + to.y - from.y }
   match edit held.piece {
     :guest(id) => party.try_out(:move_guest(id, geometry.spot_at(target)))
-    :edge(id, drag) => party.try_out(:set_wedge(id, drag.follow(geometry.bearing_of(target))))
+    :edge(id, drag) => {
+      bearing = angles.relative(geometry.bearing_of(target), party.current.facing)
+      party.try_out(:set_wedge(id, drag.follow(bearing)))
+    }
   }
 }
 

@@ -1,6 +1,6 @@
 // All that the magician has set down about one party, and the steps by which he can change it.
 import json { Json }
-import ./angles { Wedge }
+import ./angles { Facing, Wedge }
 import ./geometry
 import ./guests { Guest, Spot }
 import ./judging { Entry }
@@ -21,6 +21,7 @@ pub type Evening {
   pub readonly guests: List<Guest>,
   pub readonly weights: Weights,
   pub readonly next_id: Int,
+  pub readonly facing: Facing = 0,
 } where tricks.size <= max_tricks and guests.size <= max_guests
   // Tricks and guests draw their ids from one counter, and no two tricks or two guests share one.
   claim every at, trick in @tricks {
@@ -53,6 +54,7 @@ pub fn Evening.new(weights: Weights) -> Evening {
 // another tab may have revised it, or have used Undo and given that id to a different trick.
 pub type Step =
   | reweigh(Reweighting)
+  | face(Facing)
   | invite(name: Text, spot: Spot)
   | move_guest(id: Int, spot: Spot)
   | rename_guest(id: Int, name: Text)
@@ -80,8 +82,9 @@ pub fn Evening.apply(edit self, step: Step) {
   // Whatever was saved, no step ends in "Something went wrong".
   claim never panics
 
-  // Nothing that's done to the weights or the guests touches a trick, or its ratings.
+  // Nothing that's done to the weights, his facing or the guests touches a trick, or its ratings.
   claim if step is :reweigh(_)
+      | :face(_)
       | :invite(_, _)
       | :move_guest(_, _)
       | :rename_guest(_, _)
@@ -104,11 +107,13 @@ pub fn Evening.apply(edit self, step: Step) {
 
   // Each step does just what was asked, and leaves everything else as it was, in the same order.
   claim @weights == weights_after(old self, step)
+  claim @facing == facing_after(old self, step)
   claim @guests == guests_after(old self, step)
   claim @tricks == tricks_after(old self, step)
 
   match step {
     :reweigh(change) => @weights = @weights.after(change)
+    :face(facing) => @facing = facing
     :invite(name, spot) => {
       if @guests.size == max_guests or not names.is_free(name, @guest_names()) { return }
       if @next_id == end_of_ids or not geometry.is_indoors(spot) { return }
@@ -143,6 +148,7 @@ pub fn Evening.adjust(edit self, step: Step) {
   proved require step.is_adjustment()
   claim keeps_ratings(old self, self)
   claim @weights == weights_after(old self, step)
+  claim @facing == facing_after(old self, step)
   claim @guests == guests_after(old self, step)
   claim @tricks == tricks_after(old self, step)
 
@@ -181,6 +187,10 @@ spec fn is_kept(evening: Evening, step: Step) -> Bool {
 
 spec fn weights_after(evening: Evening, step: Step) -> Weights {
   if step is :reweigh(change) { evening.weights.after(change) } else { evening.weights }
+}
+
+spec fn facing_after(evening: Evening, step: Step) -> Facing {
+  if step is :face(facing) { facing } else { evening.facing }
 }
 
 spec fn guests_after(evening: Evening, step: Step) -> [Guest] {
@@ -242,23 +252,29 @@ pub fn Evening.find_trick(self, id: Int) -> Size? { @tricks.find_where(trick => 
 // Every trick has an entry, in the book's own order, whether or not it's ruled out.
 pub fn Evening.entries(self) -> List<Entry> {
   claim result.size == @tricks.size
-  claim every at, entry in result { entry == judging.assess(@tricks[at], @weights, @guests) }
+  claim every at, entry in result {
+    entry == judging.assess(@tricks[at], @weights, @guests, @facing)
+  }
 
-  @tricks.map(trick => judging.assess(trick, @weights, @guests))
+  @tricks.map(trick => judging.assess(trick, @weights, @guests, @facing))
 }
 
 // The harm that the page exists to prevent is a week spent on a trick that someone will see
 // through.
 pub proof fn nobody_sees_through_the_winner(evening: Evening) {
   claim if judging.decide(evening.entries()).winner() is some(at) {
-    every guest in evening.guests { not evening.tricks[at].wedge.covers(guest.spot.bearing) }
+    every guest in evening.guests {
+      not evening.tricks[at].wedge.cast(evening.facing).covers(guest.spot.bearing)
+    }
   }
 }
 
 // Nor should he settle for less than a trick that nobody would have seen through.
 pub proof fn no_safe_trick_beats_the_winner(evening: Evening) {
   claim every trick in evening.tricks {
-    if every guest in evening.guests { not trick.wedge.covers(guest.spot.bearing) } {
+    if every guest in evening.guests {
+      not trick.wedge.cast(evening.facing).covers(guest.spot.bearing)
+    } {
       judging.decide(evening.entries()).winner() is some(at)
         and scoring.total(evening.tricks[at].ratings, evening.weights)
           >= scoring.total(trick.ratings, evening.weights)

@@ -1,6 +1,6 @@
 // Turns bearings into points on the plan, and back. The plan is in centimeters, with the magician
-// at its origin and facing up the page, so that his left is the reader's left.
-import ./angles { Bearing }
+// at its origin and the hearth up the page, so that left of the hearth is the reader's left.
+import ./angles { Bearing, Facing }
 import ./guests { Distance, Spot }
 
 pub data Point { x: F64, y: F64 }
@@ -58,12 +58,12 @@ pub fn indoors(bearing: Bearing, distance: F64) -> Spot {
 pub fn spot_at(point: Point) -> Spot { indoors(bearing_of(point), point.x.hypot(point.y)) }
 
 // The place in front of the magician that's farthest from everyone who's already there.
-pub fn free_spot(taken: [Spot]) -> Spot {
+pub fn free_spot(taken: [Spot], facing: Facing) -> Spot {
   var places = List<Spot>()
   for distance in [150.0, 95.0, 210.0, 290.0] {
     for degrees in 0..=60 by 10 {
-      places.push(indoors(angles.turned(0, degrees), distance))
-      places.push(indoors(angles.turned(0, -degrees), distance))
+      places.push(indoors(angles.turned(0, facing + degrees), distance))
+      places.push(indoors(angles.turned(0, facing - degrees), distance))
     }
   }
 

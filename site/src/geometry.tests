@@ -22,10 +22,13 @@ test "a guest is drawn indoors, at the very bearing that's judged" {
 }
 
 test "a full room of newcomers stand in front of him, and not on each other" {
-  var taken: List<Spot> = [free_spot([])]
+  facing = each(-60, -35, 0, 1, 60)
+  var taken: List<Spot> = [free_spot([], facing)]
+  expect taken[0].bearing == facing.floor_mod(360)
   for _ in 1..20 {
-    spot = free_spot(taken)
-    expect (spot.bearing <= 60 or spot.bearing >= 300) and elbow_room(spot, taken) >= 36
+    spot = free_spot(taken, facing)
+    bearing = (spot.bearing - facing).floor_mod(360)
+    expect (bearing <= 60 or bearing >= 300) and elbow_room(spot, taken) >= 36
     taken.push(spot)
   }
 }

@@ -20,7 +20,7 @@ pub view GuestList(on.close) {
   var problem: Text? = none
 
   fn invite() {
-    spot = geometry.free_spot(party.current.guests.map(guest => guest.spot))
+    spot = geometry.free_spot(party.current.guests.map(guest => guest.spot), party.current.facing)
     step = Step.invite(names.tidied(@newcomer), spot)
     @problem = party.objection_to(step)
     if @problem is not none { return }
@@ -68,7 +68,8 @@ view Invitation(edit name: Text, problem: Text?, on.invite) {
 }
 
 view GuestRow(guest: Guest) {
-  live seen = party.current.tricks.filter(trick => judging.can_see(guest, trick))
+  live facing = party.current.facing
+  live seen = party.current.tricks.filter(trick => judging.can_see(guest, trick, @facing))
 
   // A press on any other control can cause this, so a message in the list would move that control
   // from under the pointer.
@@ -94,6 +95,8 @@ view GuestRow(guest: Guest) {
     >
       <Icon name={icons.x}/>
     </button>
-    <p class="aside outlook">{wording.outlook(guest.spot, @seen.map(trick => trick.name))}</p>
+    <p class="aside outlook">
+      {wording.outlook(guest.spot, @facing, @seen.map(trick => trick.name))}
+    </p>
   </li>
 }

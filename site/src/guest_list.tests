@@ -1,5 +1,6 @@
 import test_tabs { BrowserTab, css, open_tab, role, wait }
 import ./reading { reasons }
+import ./staging { example_after, open_evening }
 
 with test_tabs
 
@@ -137,4 +138,16 @@ test "a name can't be invisible, or differ from another only by a space that isn
   expect tab.texts(role(:alert)) == ["The name “Uncle Ray” is taken."]
   invite(tab, "\u{200b}")
   expect tab.texts(role(:alert)) == ["A name is needed."]
+}
+
+test "the list goes by the way he faces, and a newcomer is put in front of him" {
+  tab = open_evening(example_after([:face(-30)]))
+  tab.click("Guest list")
+  outlooks = tab.texts(css(".outlook"))
+  expect outlooks[0] == "Stands 85° right, 1.9 m away, and sees through The Miser’s Farewell."
+  expect outlooks[4] == "Stands 65° left, 1.8 m away, and suspects nothing."
+
+  for guest in example_after([]).guests { tab.click("Send {guest.name} home") }
+  invite(tab, "Nan")
+  expect tab.texts(css(".outlook")) == ["Stands dead ahead, 1.5 m away, and suspects nothing."]
 }

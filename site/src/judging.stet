@@ -1,4 +1,5 @@
 // Which tricks the room rules out, which of the rest wins, and what would change that.
+import ./angles { Facing }
 import ./guests { Guest }
 import ./scoring { Part, Reweighting, Weights }
 import ./tricks { Trick }
@@ -15,14 +16,17 @@ pub type Upset = wins(Reweighting) | passes_winner(Reweighting) | out_of_reach
 
 pub fn Entry.is_ruled_out(self) -> Bool { not @witnesses.is_empty() }
 
-pub fn can_see(guest: Guest, trick: Trick) -> Bool { trick.wedge.covers(guest.spot.bearing) }
+pub fn can_see(guest: Guest, trick: Trick, facing: Facing) -> Bool {
+  trick.wedge.cast(facing).covers(guest.spot.bearing)
+}
 
-pub fn assess(trick: Trick, weights: Weights, audience: [Guest]) -> Entry {
+pub fn assess(trick: Trick, weights: Weights, audience: [Guest], facing: Facing) -> Entry {
   claim result.trick == trick
 
   // Neither ratings nor weights have any say in whether a trick is ruled out.
-  claim result.is_ruled_out() == any guest in audience { trick.wedge.covers(guest.spot.bearing) }
-  claim result.witnesses == audience.filter(guest => trick.wedge.covers(guest.spot.bearing))
+  spec wedge = trick.wedge.cast(facing)
+  claim result.is_ruled_out() == any guest in audience { wedge.covers(guest.spot.bearing) }
+  claim result.witnesses == audience.filter(guest => wedge.covers(guest.spot.bearing))
 
   claim result.parts == scoring.parts(trick.ratings, weights)
   claim result.total == result.parts.sum(part => part.points)
@@ -31,7 +35,7 @@ pub fn assess(trick: Trick, weights: Weights, audience: [Guest]) -> Entry {
     trick,
     parts: scoring.parts(trick.ratings, weights),
     total: scoring.total(trick.ratings, weights),
-    witnesses: audience.filter(guest => can_see(guest, trick)),
+    witnesses: audience.filter(guest => can_see(guest, trick, facing)),
   }
 }
 

@@ -13,7 +13,7 @@ fn trick(stars: [Rating], wedge: Wedge = no_wedge) -> Trick {
 
 fn assess_all(book: [Trick], uncle_at: Bearing = 0, weights: Weights = even) -> List<Entry> {
   uncle = Guest { id: 0, name: "Uncle", spot: Spot { bearing: uncle_at, distance: 200 } }
-  book.map(each => assess(each, weights, [uncle]))
+  book.map(each => assess(each, weights, [uncle], 0))
 }
 
 test "one guest in the wedge rules out a perfect trick" {

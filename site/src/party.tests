@@ -1,5 +1,6 @@
 import test_tabs { BrowserTab, css, open_blank_tab, open_tab, role }
 import ./reading { reasons, totals, winner }
+import ./staging { example_after, open_evening }
 
 with test_tabs
 
@@ -75,6 +76,18 @@ test "an evening that the first release saved still loads" {
   tab.visit("/")
   expect tab.count(role(:alert)) == 0
   expect winner(tab) == "Grandma" and totals(tab) == ["54"]
+  expect tab.is_visible("Facing the hearth")
+}
+
+test "a save may face as far as the limit, and is set aside if it faces beyond it" {
+  (limit, side, beyond) = each((60, "right", "61"), (-60, "left", "-61"), (60, "right", "0.5"))
+  tab = open_evening(example_after([:face(limit)]))
+  expect tab.count(role(:alert)) == 0 and tab.is_visible("Facing 60° {side} of the hearth")
+
+  text = tab.stored(:local, "evening") else panic("nothing was saved")
+  tab.store(:local, "evening", text.replace("\"facing\":{limit}", "\"facing\":{beyond}"))
+  tab.reload()
+  expect tab.has_text(role(:alert), "couldn’t be read") and tab.is_visible("Facing the hearth")
 }
 
 test "the page still works when nothing can be saved" {

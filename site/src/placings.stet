@@ -21,9 +21,12 @@ pub data Placing { entry: Entry, standing: Standing, reason: Text? }
 pub fn of(evening: Evening) -> List<Placing> {
   claim result.map(placing => placing.entry) == evening.entries()
 
-  // A column says "Ruled out", and gives its reason, exactly when a guest is in its wedge.
+  // A column says "Ruled out", and gives its reason, exactly when a guest is in its wedge as he
+  // now faces.
   claim every at, placing in result {
-    if any guest in evening.guests { evening.tricks[at].wedge.covers(guest.spot.bearing) } {
+    if any guest in evening.guests {
+      evening.tricks[at].wedge.cast(evening.facing).covers(guest.spot.bearing)
+    } {
       placing.standing.label == "Ruled out" and placing.reason == wording.reason(placing.entry)
     } else {
       placing.standing.label != "Ruled out" and placing.reason is none

@@ -6,6 +6,7 @@
 }
 
 .plan { width: 100%; overflow: visible; user-select: none; touch-action: none }
+.stance { font-weight: 600; text-align: center }
 .tools { --gap: 0.5rem; align-items: start; padding-inline: 2% }
 .caption { text-align: center; text-wrap: balance }
 

@@ -12,10 +12,12 @@ import ./wording
 
 pub view Room() {
   var shows_guest_list = false
+  live facing = party.current.facing
 
   <section class="room" aria-labelledby="room-title">
     <h2 id="room-title" class="caps ruled">"Where they will stand"</h2>
     <Plan
+      facing={@facing}
       class="plan"
       role="group"
       aria-label="Plan of the room"
@@ -27,18 +29,19 @@ pub view Room() {
       view wedges() {
         for position, trick in party.current.tricks {
           <CastWedge
-            wedge={trick.wedge}
+            wedge={trick.wedge.cast(@facing)}
             position={position}
             is_studied={studying.position == position}
           />
         }
         for position, trick in party.current.tricks {
-          <Ring wedge={trick.wedge} position={position}/>
+          <Ring wedge={trick.wedge.cast(@facing)} position={position}/>
         }
       }
       for guest in party.current.guests { <Token guest={guest}/> }
       <studying.Handles/>
     </Plan>
+    <p class="stance">{wording.stance(@facing)}</p>
     <div class="row tools">
       <studying.Chooser/>
       <button class="small" on.click={@shows_guest_list = true}>"Guest list"</button>
@@ -52,7 +55,8 @@ pub view Room() {
 
 view Token(guest: Guest) {
   live point = geometry.point_of(guest.spot).rounded()
-  live is_witness = party.current.tricks.any(trick => judging.can_see(guest, trick))
+  live facing = party.current.facing
+  live is_witness = party.current.tricks.any(trick => judging.can_see(guest, trick, @facing))
 
   if @is_witness {
     hands = geometry.along(guest.spot.bearing, 22.0)
@@ -67,7 +71,7 @@ view Token(guest: Guest) {
     aria-label={guest.name}
     aria-valuemax="359"
     aria-valuenow={guest.spot.bearing}
-    aria-valuetext={wording.whereabouts(guest.spot)}
+    aria-valuetext={wording.whereabouts(guest.spot, @facing)}
     on.pointerdown={dragging.grab(:guest(guest.id), @point, event)}
     on.keydown={dragging.walk(guest, event)}
   >

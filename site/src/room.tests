@@ -1,5 +1,6 @@
 import test_tabs { BrowserTab, css, open_tab }
 import ./reading { ratings, reasons, standings, totals, winner }
+import ./staging { example_after, open_evening, uncle_behind_sofa }
 
 with test_tabs
 
@@ -262,4 +263,29 @@ test "on the first screen, no guest or name runs into the sofa" {
     sofa = tab.bounding_box(css(".sofa"))
     expect not tab.bounding_boxes(css(".guest")).any(guest => guest.overlaps(sofa))
   }
+}
+
+test "the wedges turn with him, and the guests stay put, though their directions change" {
+  tab = open_evening(example_after([uncle_behind_sofa, :face(35)]))
+  expect tab.is_visible("Facing 35° right of the hearth")
+  expect tab.attribute(css(".plan .nose"), "transform") == "rotate(35)"
+  expect winner(tab) == "The Miser’s Farewell" and totals(tab) == ["72", "70", "65", "57", "63"]
+  expect reasons(tab) == [
+    "Grandma and Little Ivy would see the gap in the key ring.",
+    "Little Ivy would see the lemon waiting in your palm.",
+  ]
+  expect tab.texts(css(".guest.witness")) == ["Grandma", "Little Ivy"]
+  expect place_of(tab, "Uncle Ray") == "translate(197 34.7)"
+  expect tab.attribute("Uncle Ray", "aria-valuetext") == "65° right, 2.0 m away"
+
+  // These are at 110°, 137° and 165°.
+  outline = "M422.9 153.9 A450 450 0 0 1 306.9 329.1 A450 450 0 0 1 116.5 434.7"
+  expect (tab.attribute(css(".wedge.ink-0 .wash"), "d") else "").starts_with(outline)
+  expect (tab.attribute(css(".ring.ink-0 path"), "d") else "").starts_with("M39 14.2 ")
+
+  tab.click("Revise The Miser’s Farewell")
+  expect (tab.attribute(css(".preview .wash"), "d") else "").starts_with(outline)
+  expect tab.attribute(css(".preview .nose"), "transform") == "rotate(35)"
+  expect tab.value("Start of the wedge") == "75" and tab.count(css(".preview .seen")) == 0
+  expect tab.texts(css("figcaption")) == ["Nobody stands in this wedge tonight."]
 }

@@ -1,8 +1,9 @@
 // The parts of the plan that never move. The furniture is only there to find one's way by.
+import ./angles { Facing }
 import ./geometry { sheet, walls }
 
 // A plan of the room, with `wedges` cast on its floor and `children` standing on it.
-pub view Plan(wedges: view(), children: view(), ...svg) {
+pub view Plan(facing: Facing, wedges: view(), children: view(), ...svg) {
   <svg viewBox="{-sheet.aside} {-sheet.ahead} {sheet.width()} {sheet.height()}" ...>
     // An inner drawing cuts the wedges off at the walls.
     <svg
@@ -18,7 +19,7 @@ pub view Plan(wedges: view(), children: view(), ...svg) {
       wedges()
     </svg>
     <Walls/>
-    <Magician/>
+    <Magician facing={facing}/>
     children()
   </svg>
 }
@@ -82,9 +83,9 @@ view Walls() {
   <path class="window" d="M120 131 h110 v8 h-110 z m0 4 h110 M316 -135 v100 h8 v-100 z m4 0 v100"/>
 }
 
-view Magician() {
-  <g class="magician" role="img" aria-label="You, facing the hearth">
-    <path d="M-8 -19 l8 -11 l8 11 z"/>
+view Magician(facing: Facing) {
+  <g class="magician" role="img" aria-label="You">
+    <path class="nose" transform="rotate({facing})" d="M-8 -19 l8 -11 l8 11 z"/>
     <circle r="21"/>
     <path class="hat" d="M-7 -14 h14 l-1 11 h5 v3 h-22 v-3 h5 z"/>
     <text y="12">"YOU"</text>

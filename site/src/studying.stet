@@ -50,7 +50,7 @@ pub view Handles() {
 // A handle slides along the walls, where no guest can stand on it.
 view Handle(trick: Trick, edge: Edge) {
   live bearing = trick.wedge.bearing_of(edge)
-  live point = geometry.on_wall(@bearing).rounded()
+  live point = geometry.on_wall(angles.turned(@bearing, party.current.facing)).rounded()
 
   <g
     class="handle"

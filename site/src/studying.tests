@@ -1,5 +1,6 @@
 import test_tabs { css, open_tab }
 import ./reading { ratings, reasons }
+import ./staging { example_after, open_evening, uncle_behind_sofa }
 
 with test_tabs
 
@@ -42,4 +43,19 @@ test "a handle that's dragged far past the other edge waits there, until it's br
   for (x, y) in route.reversed() { tab.point_at(plan, x, y) }
   tab.pointer_up()
   expect tab.texts(css(".ink-0 .exposure")) == ["Shows from 75° right, clockwise to 90° right."]
+}
+
+test "once he has turned, a handle is drawn in the room, and read from the way he faces" {
+  tab = open_evening(example_after([uncle_behind_sofa, :face(35)]))
+  expect tab.texts(css(".ink-0 .exposure")) == ["Shows from 75° right, clockwise to 130° right."]
+  expect tab.attribute("Wedge’s end", "aria-valuetext") == "130° right"
+
+  // Along the back wall, from 165° to 175°.
+  expect tab.attribute("Wedge’s end", "transform") == "translate(36.2 135)"
+  tab.point_at(css(".plan"), 36.2, 135.0)
+  tab.pointer_down()
+  tab.point_at(css(".plan"), 11.8, 135.0)
+  tab.pointer_up()
+  expect tab.attribute("Wedge’s end", "transform") == "translate(11.8 135)"
+  expect tab.texts(css(".ink-0 .exposure")) == ["Shows from 75° right, clockwise to 140° right."]
 }

@@ -1,9 +1,9 @@
-import json
-import test_tabs { BrowserTab, css, open_blank_tab, open_tab }
+import test_tabs { BrowserTab, css, open_tab }
 import ./angles { Wedge }
 import ./evening { Evening }
 import ./reading { standings, totals, winner }
 import ./scoring { Criterion, Rating, Ratings, Weights }
+import ./staging { open_evening }
 import ./tricks { Trick }
 
 with test_tabs
@@ -90,10 +90,7 @@ fn open_book(weights: Weights, rows: [(Rating, Rating)]) -> BrowserTab {
     planned.apply(:add_trick(Trick { name: ["A", "B", "C"][at], ratings, wedge }))
   }
 
-  tab = open_blank_tab()
-  tab.store(:local, "evening", json.encode(planned))
-  tab.visit("/")
-  tab
+  open_evening(planned)
 }
 
 test "a runner-up can pass the winner on a tie, while a third trick wins" {

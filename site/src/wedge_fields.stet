@@ -8,7 +8,8 @@ import ./wedges { CastWedge }
 import ./wording
 
 pub view WedgeFields(edit trick: Trick, position: Size) {
-  live entry = judging.assess(@trick, party.current.weights, party.current.guests)
+  live entry =
+    judging.assess(@trick, party.current.weights, party.current.guests, party.current.facing)
 
   <div class="stack">
     <figure>
@@ -57,13 +58,15 @@ pub view WedgeFields(edit trick: Trick, position: Size) {
 }
 
 view Preview(trick: Trick, position: Size) {
-  <Plan class="preview" role="img" aria-label={wording.exposure(trick.wedge)}>
+  live facing = party.current.facing
+
+  <Plan facing={@facing} class="preview" role="img" aria-label={wording.exposure(trick.wedge)}>
     view wedges() {
-      <CastWedge wedge={trick.wedge} position={position} is_studied={true}/>
+      <CastWedge wedge={trick.wedge.cast(@facing)} position={position} is_studied={true}/>
     }
     for guest in party.current.guests {
       point = geometry.point_of(guest.spot).rounded()
-      <circle class.seen={judging.can_see(guest, trick)} cx={point.x} cy={point.y} r="11"/>
+      <circle class.seen={judging.can_see(guest, trick, @facing)} cx={point.x} cy={point.y} r="11"/>
     }
   </Plan>
 }

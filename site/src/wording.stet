@@ -1,5 +1,5 @@
 // The sentences in which the page explains itself.
-import ./angles { Bearing, Wedge }
+import ./angles { Bearing, Facing, Wedge }
 import ./evening { Evening }
 import ./guests { Spot }
 import ./judging { Entry }
@@ -37,14 +37,23 @@ pub fn direction(bearing: Bearing) -> Text {
   }
 }
 
-pub fn whereabouts(spot: Spot) -> Text {
-  "{direction(spot.bearing)}, {(F64(spot.distance) / 100.0).to_fixed(1)} m away"
+pub fn stance(facing: Facing) -> Text {
+  if facing == 0 { "Facing the hearth" } else { "Facing {sideways(facing)} of the hearth" }
+}
+
+fn sideways(degrees: Int) -> Text {
+  if degrees < 0 { "{-degrees}° left" } else { "{degrees}° right" }
+}
+
+pub fn whereabouts(spot: Spot, facing: Facing) -> Text {
+  bearing = angles.relative(spot.bearing, facing)
+  "{direction(bearing)}, {(F64(spot.distance) / 100.0).to_fixed(1)} m away"
 }
 
 // Where a guest stands, and which tricks they'd see through from there.
-pub fn outlook(spot: Spot, seen: [Text]) -> Text {
+pub fn outlook(spot: Spot, facing: Facing, seen: [Text]) -> Text {
   finding = if seen.is_empty() { "suspects nothing" } else { "sees through {listed(seen)}" }
-  "Stands {whereabouts(spot)}, and {finding}."
+  "Stands {whereabouts(spot, facing)}, and {finding}."
 }
 
 pub fn exposure(wedge: Wedge) -> Text {
@@ -117,9 +126,15 @@ spec fn is_about(
     }
 }
 
+spec fn differs_only_in_weights(evening: Evening, tried: Evening) -> Bool {
+  tried.tricks == evening.tricks
+    and tried.guests == evening.guests
+    and tried.facing == evening.facing
+}
+
 // What's foreseen for other weights is what the page shows once they're tried.
 proof fn foresight_comes_true(evening: Evening, tried: Evening) {
-  require tried.tricks == evening.tricks and tried.guests == evening.guests
+  require differs_only_in_weights(evening, tried)
 
   claim tried.entries().size == evening.entries().size
   claim every at, entry in evening.entries() {
@@ -134,7 +149,7 @@ proof fn foresight_comes_true(evening: Evening, tried: Evening) {
 
 // Advice would mislead him if he took it, and the same trick still won.
 pub proof fn taking_the_advice_unseats_the_winner(evening: Evening, tried: Evening) {
-  require tried.tricks == evening.tricks and tried.guests == evening.guests
+  require differs_only_in_weights(evening, tried)
 
   spec verdict = judging.decide(evening.entries())
   claim if advice(evening)?.change is some(change)
@@ -155,7 +170,7 @@ pub proof fn the_advice_misses_no_slide(
   tried: Evening,
 ) {
   require advice(evening) == given
-  require tried.tricks == evening.tricks and tried.guests == evening.guests
+  require differs_only_in_weights(evening, tried)
   require tried.weights == evening.weights.after(slide)
 
   spec verdict = judging.decide(evening.entries())
@@ -202,7 +217,7 @@ pub proof fn the_outcome_comes_true(
   tried: Evening,
 ) {
   require judging.decide(evening.entries()) == :contested(winner, runner_up)
-  require tried.tricks == evening.tricks and tried.guests == evening.guests
+  require differs_only_in_weights(evening, tried)
 
   spec shown = tried.entries()
   claim if outcome(evening.entries(), winner, runner_up, tried.weights) returns foretold {
