@@ -29,6 +29,18 @@ fn short_turn(from: Bearing, to: Bearing) -> Int { (to - from + 180).floor_mod(3
 // A bearing in the room, as it is from the way that he faces.
 pub fn relative(bearing: Bearing, facing: Facing) -> Bearing { turned(bearing, -facing) }
 
+// He turns the short way toward a bearing in the room, and stops at the limit. So a pointer that
+// strays across the line behind him doesn't spin him to the other limit.
+pub fn turn_toward(bearing: Bearing, from: Facing) -> Facing {
+  claim every facing: Facing { if turned(0, facing) == bearing { result == facing } }
+
+  turn_by(short_turn(turned(0, from), bearing), from)
+}
+
+pub fn turn_by(degrees: Int, from: Facing) -> Facing {
+  (from + degrees).clamp(-max_facing, max_facing)
+}
+
 // Where a trick's wedge falls in the room.
 pub fn Wedge.cast(self, facing: Facing) -> Wedge { Wedge { ..self, start: turned(@start, facing) } }
 

@@ -6,10 +6,13 @@ import ./guests { Guest }
 import ./party
 import ./tricks { Trick }
 
-pub type Piece = guest(id: Int) | edge(trick_id: Int, drag: EdgeDrag)
+pub type Piece = magician | guest(id: Int) | edge(trick_id: Int, drag: EdgeDrag)
 
 // A piece follows the pointer from wherever it was taken hold of, so a press never makes it jump.
 data Grip { pointer: Int, piece: Piece, origin: Point, pressed_at: Point? = none }
+
+// Nearer to the magician's middle than this, the least tremor would swing him right round.
+const least_pull = 15.0
 
 var grip: Grip? = none
 
@@ -35,6 +38,9 @@ pub fn follow(event: PointerEvent) {
   to = point_under(event)
   target = Point { x: held.origin.x + to.x - from.x, y: held.origin.y + to.y - from.y }
   match edit held.piece {
+    :magician => if target.x.hypot(target.y) >= least_pull {
+      party.try_out(:face(angles.turn_toward(geometry.bearing_of(target), party.current.facing)))
+    }
     :guest(id) => party.try_out(:move_guest(id, geometry.spot_at(target)))
     :edge(id, drag) => {
       bearing = angles.relative(geometry.bearing_of(target), party.current.facing)
@@ -88,11 +94,19 @@ pub fn swing(trick: Trick, edge: Edge, event: KeyEvent) {
   party.make(:set_wedge(trick.id, trick.wedge.with_edge_turned(edge, right + up)))
 }
 
+// He stays still while a ◆ is in hand too, since it would turn with him.
+pub fn pivot(event: KeyEvent) {
+  if event.key is not "ArrowLeft" | "ArrowRight" { return }
+  (right, _) = take_arrow(event) else return
+  if @grip?.piece is some(:magician) | some(:edge(_, _)) { return }
+  party.make(:face(angles.turn_by(right, party.current.facing)))
+}
+
 // A key leaves such a piece alone, since a step from where it's held would save the drag too.
 fn is_in_hand(id: Int) -> Bool {
   match @grip?.piece {
     some(:guest(held)) | some(:edge(held, _)) => held == id
-    none => false
+    some(:magician) | none => false
   }
 }
 

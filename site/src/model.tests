@@ -22,6 +22,7 @@ type Notch = Int where 0 <= it <= 10
 pub type Action =
   | slide(criterion: Pick, to: Notch)
   | walk(guest: Pick, arrow: Arrow, presses: Presses)
+  | pivot(arrow: Arrow, presses: Presses)
   | swing(trick: Pick, is_start: Bool, arrow: Arrow, presses: Presses)
   | rate(trick: Pick, criterion: Pick, stars: Pick)
   | tear_out(trick: Pick)
@@ -32,7 +33,7 @@ pub type Action =
 data ModelTrick { name: Text, ratings: List<Int>, start: Int, width: Int }
 data ModelGuest { name: Text, bearing: Int }
 
-pub type Model { tricks: List<ModelTrick>, guests: List<ModelGuest>, weights: List<Int> }
+pub type Model { tricks: List<ModelTrick>, guests: List<ModelGuest>, weights: List<Int>, facing: Int }
 
 pub fn Model.new(party: Evening) -> Model {
   tricks = party.tricks.map(trick => {
@@ -43,7 +44,8 @@ pub fn Model.new(party: Evening) -> Model {
 
   guests = party.guests.map(guest => ModelGuest { name: guest.name, bearing: guest.spot.bearing })
   slid = party.weights
-  Model { tricks, guests, weights: [slid.surprise, slid.reliability, slid.reset, slid.pocket] }
+  weights: List<Int> = [slid.surprise, slid.reliability, slid.reset, slid.pocket]
+  Model { tricks, guests, weights, facing: party.facing }
 }
 
 // Does the same thing on the page and in the model.
@@ -57,6 +59,10 @@ pub fn Model.act(edit self, tab: BrowserTab, action: Action) {
       edit guest = @guests[pick % @guests.size]
       for _ in 0..presses { tab.press_in(guest.name, arrow.press) }
       guest.bearing = (guest.bearing + presses * arrow.across).floor_mod(360)
+    }
+    :pivot(arrow, presses) => {
+      for _ in 0..presses { tab.press_in("Your facing", arrow.press) }
+      @facing = (@facing + presses * arrow.across).clamp(-60, 60)
     }
     :swing(pick, is_start, arrow, presses) => if not @tricks.is_empty() {
       at = pick % @tricks.size
@@ -102,6 +108,8 @@ pub fn Model.expect_shown(self, tab: BrowserTab) {
   expect tab.texts(css(".working")) == sums
   expect totals(tab) == @tricks.map(trick => "{trick.total(@weights)}")
 
+  expect tab.attribute("Your facing", "aria-valuenow") == "{@facing}"
+
   ranking = @ranking()
   expect winner(tab) == (ranking.first()?.name else "Nothing, as yet")
   expect standings(tab) == @tricks.map(trick => mark(ranking.find(trick)))
@@ -113,7 +121,7 @@ pub fn Model.expect_shown(self, tab: BrowserTab) {
   for guest in @guests {
     expect tab.attribute(guest.name, "aria-valuenow") == "{guest.bearing}"
     for at, trick in ruled_out {
-      expect given[at].contains(guest.name) == trick.shows_to(guest)
+      expect given[at].contains(guest.name) == trick.shows_to(guest, @facing)
     }
   }
 }
@@ -131,8 +139,8 @@ fn ModelTrick.total(self, weights: [Int]) -> Int {
   List.filled_by(4, at => @ratings[at] * weights[at]).sum()
 }
 
-fn ModelTrick.shows_to(self, guest: ModelGuest) -> Bool {
-  List.filled_by(@width + 1, degrees => (@start + degrees) % 360).has(guest.bearing)
+fn ModelTrick.shows_to(self, guest: ModelGuest, facing: Int) -> Bool {
+  List.filled_by(@width + 1, degrees => (facing + @start + degrees).floor_mod(360)).has(guest.bearing)
 }
 
 // Goes a degree at a time, until the other edge is in the way.
@@ -149,7 +157,7 @@ fn ModelTrick.swing(edit self, is_start: Bool, degrees: Int) {
 // The safe tricks, best first.
 fn Model.ranking(self) -> List<ModelTrick> {
   @tricks
-    .filter(trick => not @guests.any(guest => trick.shows_to(guest)))
+    .filter(trick => not @guests.any(guest => trick.shows_to(guest, @facing)))
     .sorted_by(trick => -trick.total(@weights))
 }
 

@@ -6,7 +6,7 @@ import ./example
 import ./judging
 import ./scoring { Reweighting }
 
-type Drag = Step where it is :move_guest(_, _) | :set_wedge(_, _)
+type Drag = Step where it is :face(_) | :move_guest(_, _) | :set_wedge(_, _)
 
 // Undo would erase another tab's work, so the history is forgotten when one saves.
 live saved = storage.slot("evening", example.party(), on.outside_change: forget_history())
@@ -81,7 +81,7 @@ pub fn restore_example() {
 }
 
 pub fn try_out(step: Step) {
-  proved require step is :move_guest(_, _) | :set_wedge(_, _)
+  proved require step is :face(_) | :move_guest(_, _) | :set_wedge(_, _)
 
   @trial = step
 }

@@ -6,3 +6,4 @@ pub fn standings(tab: BrowserTab) -> List<Text> { tab.texts(css(".entry .standin
 pub fn reasons(tab: BrowserTab) -> List<Text> { tab.texts(css(".entry .reason")) }
 pub fn ratings(tab: BrowserTab) -> List<Text> { tab.texts(css(".entry .rating")) }
 pub fn winner(tab: BrowserTab) -> Text { tab.texts(css(".verdict .winner")).join("|") }
+pub fn stance(tab: BrowserTab) -> Text { tab.texts(css(".stance")).join("|") }

@@ -5,6 +5,7 @@ import ./guest_list { GuestList }
 import ./guests { Guest }
 import ./judging
 import ./party
+import ./pivot { Pivot }
 import ./scenery { Plan }
 import ./studying
 import ./wedges { CastWedge, Ring }
@@ -38,6 +39,7 @@ pub view Room() {
           <Ring wedge={trick.wedge.cast(@facing)} position={position}/>
         }
       }
+      <Pivot facing={@facing}/>
       for guest in party.current.guests { <Token guest={guest}/> }
       <studying.Handles/>
     </Plan>
@@ -48,7 +50,8 @@ pub view Room() {
     </div>
     if @shows_guest_list { <GuestList on.close={@shows_guest_list = false}/> }
     <p class="aside caption">
-      "Anyone in a wedge sees that trick’s secret. Drag a guest, or a ◆ to adjust the wedge."
+      "Anyone in a wedge sees that trick’s secret. Drag a guest, or a ◆ to adjust the wedge. "
+      "Drag yourself round to turn."
     </p>
   </section>
 }

@@ -146,7 +146,7 @@ test "Escape takes a drag back even after an arrow key" {
 
 test "nothing is saved while a piece is in hand, whatever key is pressed" {
   tab = open_tab("/")
-  tab.hover(each("Uncle Ray", "Wedge’s start", "Wedge’s end"))
+  tab.hover(each("Uncle Ray", "Wedge’s start", "Wedge’s end", "Your facing"))
   tab.pointer_down()
   tab.point_at(plan, 270.0, 0.0)
   for pressed in ["left", "right", "up", "down", "shift+left", "enter", "escape"] {
@@ -183,7 +183,7 @@ test "a drag that's called off leaves the evening, Undo and Redo as they were" {
   set_time_limit(120s)
   tab = open_tab("/")
   for pressed in ["left", "left", "ctrl+z"] { tab.press_in("Grandma", pressed) }
-  piece = each("Uncle Ray", "Wedge’s start", "Wedge’s end")
+  piece = each("Uncle Ray", "Wedge’s start", "Wedge’s end", "Your facing")
   (shown, saved) = (tab.screen(), tab.stored(:local, "evening"))
   place = tab.attribute(piece, "transform")
 

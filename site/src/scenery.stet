@@ -1,4 +1,4 @@
-// The parts of the plan that never move. The furniture is only there to find one's way by.
+// The parts of the plan that keep their places. The furniture is only there to find one's way by.
 import ./angles { Facing }
 import ./geometry { sheet, walls }
 
@@ -84,7 +84,7 @@ view Walls() {
 }
 
 view Magician(facing: Facing) {
-  <g class="magician" role="img" aria-label="You">
+  <g class="magician" aria-hidden="true">
     <path class="nose" transform="rotate({facing})" d="M-8 -19 l8 -11 l8 11 z"/>
     <circle r="21"/>
     <path class="hat" d="M-7 -14 h14 l-1 11 h5 v3 h-22 v-3 h5 z"/>
