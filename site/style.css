@@ -79,6 +79,15 @@ h1, h2, h3, p, figure { margin: 0 }
   font-style: italic;
 }
 
+/* A warning is amber, since red is for what's ruled out. */
+.close-call {
+  padding: 0.3rem 0.5rem;
+  border-block: 1px solid;
+  background: #e0a52633;
+  color: #6b4200;
+  font-weight: 600;
+}
+
 input[type="range"] {
   width: 100%;
   margin: 0;

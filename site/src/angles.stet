@@ -32,7 +32,9 @@ pub fn relative(bearing: Bearing, facing: Facing) -> Bearing { turned(bearing, -
 // He turns the short way toward a bearing in the room, and stops at the limit. So a pointer that
 // strays across the line behind him doesn't spin him to the other limit.
 pub fn turn_toward(bearing: Bearing, from: Facing) -> Facing {
-  claim every facing: Facing { if turned(0, facing) == bearing { result == facing } }
+  claim every facing: Facing {
+    if turned(0, facing) == bearing { result == facing }
+  }
 
   turn_by(short_turn(turned(0, from), bearing), from)
 }
@@ -112,6 +114,21 @@ pub fn Wedge.covers(self, bearing: Bearing) -> Bool {
   claim result == (@width > 0 and is_swept)
 
   @width > 0 and (bearing - @start).floor_mod(360) <= @width
+}
+
+// The fewest degrees between a bearing and either edge.
+pub fn Wedge.gap_to(self, bearing: Bearing) -> Int {
+  min(short_turn(bearing, @start).abs(), short_turn(bearing, @end()).abs())
+}
+
+// Someone outside a wedge sees nothing until they've walked the whole gap, and then they can.
+pub proof fn the_gap_is_the_shortest_walk_in(wedge: Wedge, bearing: Bearing, walk: Int) {
+  require wedge.width > 0 and not wedge.covers(bearing)
+
+  spec gap = wedge.gap_to(bearing)
+  claim gap > 0
+  claim if -gap < walk < gap { not wedge.covers(turned(bearing, walk)) }
+  claim wedge.covers(turned(bearing, gap)) or wedge.covers(turned(bearing, -gap))
 }
 
 // Someone who walks from one edge to the other is in the wedge at every step.

@@ -36,3 +36,8 @@ test "a wedge that's dragged fully open stays open, however far the pointer goes
   widths = [0, 240, 120, 0, 240, 0, 120, 240].map(pointer => Int(drag.follow(pointer).width))
   expect widths == [130, 250, 360, 360, 360, 360, 360, 250]
 }
+
+test "the gap to a wedge goes the short way round, to the nearer edge" {
+  wedge = Wedge { start: 5, width: 30 }
+  expect [4, 350, 36, 200, 201].map(bearing => wedge.gap_to(bearing)) == [1, 15, 1, 165, 164]
+}

@@ -19,7 +19,7 @@ h2 { flex: 1 }
 /* The columns share their rows, so that the sums line up however long a name or a reason is. */
 .entry {
   display: grid;
-  grid-row: span 7;
+  grid-row: span 8;
   grid-template: subgrid / minmax(0, 1fr);
   row-gap: 0.5rem;
   padding: 0.9rem;
@@ -86,6 +86,14 @@ h3 {
 .reason, .gap {
   min-height: 2lh;
   margin-top: 0.4rem;
+  font-size: 0.95rem;
+  line-height: 1.2;
+}
+
+.leeway {
+  display: grid;
+  align-content: start;
+  gap: 0.4rem;
   font-size: 0.95rem;
   line-height: 1.2;
 }

@@ -50,6 +50,7 @@ view Column(placing: Placing, position: Size) {
         <p class="aside gap">{wording.deficit(entry, party.entries[winner])}</p>
       }
     </div>
+    <Leeway placing={placing}/>
     <Engraving figure={entry.trick.figure}/>
     <Sum total={entry.total} parts={entry.parts}/>
     <p class="effect">{entry.trick.effect}</p>
@@ -62,6 +63,17 @@ view Column(placing: Placing, position: Size) {
       <Icon name={icons.feather}/>"Revise"
     </button>
   </article>
+}
+
+// It's drawn even when it's empty, to keep its place in the rows that the columns share.
+view Leeway(placing: Placing) {
+  <div class="leeway">
+    if placing.clearance is some(clearance) {
+      <p class="spare" class.close-call={clearance.is_close()}>
+        {wording.room_to_spare(clearance)}
+      </p>
+    }
+  </div>
 }
 
 view Sum(total: Int, parts: [Part]) {

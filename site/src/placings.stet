@@ -1,6 +1,7 @@
 // How each trick's column is marked.
 import ./evening { Evening }
 import ./judging { Entry, Verdict }
+import ./turning { Clearance }
 import ./wording
 
 pub table Standing | label: Str {
@@ -16,7 +17,7 @@ claim every standing: Standing {
     and (standing.label == "Runner-up") == (standing == :runner_up)
 }
 
-pub data Placing { entry: Entry, standing: Standing, reason: Text? }
+pub data Placing { entry: Entry, standing: Standing, reason: Text?, clearance: Clearance? }
 
 pub fn of(evening: Evening) -> List<Placing> {
   claim result.map(placing => placing.entry) == evening.entries()
@@ -39,12 +40,21 @@ pub fn of(evening: Evening) -> List<Placing> {
       and (placing.standing == :runner_up) == (decided is :contested(_, second) and second == at)
   }
 
+  claim every at, placing in result {
+    placing.clearance == turning.clearance(evening.tricks[at], evening.guests, evening.facing)
+  }
+
   entries = evening.entries()
   verdict = judging.decide(entries)
   var placings = List<Placing>()
   for position, entry in entries {
     reason: Text? = if entry.is_ruled_out() { wording.reason(entry) } else { none }
-    placings.push(Placing { entry, standing: standing_of(entry, position, verdict), reason })
+    placings.push(Placing {
+      entry,
+      standing: standing_of(entry, position, verdict),
+      reason,
+      clearance: turning.clearance(entry.trick, evening.guests, evening.facing),
+    })
   }
 
   placings

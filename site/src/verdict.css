@@ -17,6 +17,8 @@
   line-height: 1.1;
 }
 
+.close-call { margin-top: 0.5rem }
+
 .advice {
   padding-top: 0.65rem;
   border-top: 1px solid var(--hairline);

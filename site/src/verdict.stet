@@ -1,6 +1,7 @@
 // The winner, and under it the change of weight that would put the runner-up ahead.
 import ./engravings { Engraving }
 import ./party
+import ./turning
 import ./wording
 
 pub view Verdict() {
@@ -25,6 +26,10 @@ view Winner(position: Size) {
   <p class="winner">{winner.trick.name}</p>
   if party.verdict is :contested(_, runner_up) {
     <p class="aside margin">{wording.margin(winner, party.entries[runner_up])}</p>
+  }
+  if turning.clearance(winner.trick, party.current.guests, party.current.facing) is some(clearance)
+      and clearance.is_close() {
+    <p class="close-call">{wording.room_to_spare(clearance)}</p>
   }
 }
 

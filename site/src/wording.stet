@@ -4,6 +4,7 @@ import ./evening { Evening }
 import ./guests { Spot }
 import ./judging { Entry }
 import ./scoring { Criterion, Rating, Reweighting, Weights }
+import ./turning { Clearance }
 
 // The sentence under the winner, and the change that it names, if it names one.
 pub data Advice { sentence: Text, change: Reweighting? = none }
@@ -72,6 +73,11 @@ pub fn reason(entry: Entry) -> Text {
   written = entry.trick.secret.strip_suffix(".") else entry.trick.secret
   secret = if written.is_blank() { "how it is done" } else { written }
   "{listed(entry.witnesses.map(guest => guest.name))} would see {secret}."
+}
+
+pub fn room_to_spare(clearance: Clearance) -> Text {
+  warning = if clearance.is_close() { "A close call: " } else { "" }
+  "{warning}{clearance.guest.name} is {clearance.degrees}° from seeing it."
 }
 
 pub fn margin(winner: Entry, runner_up: Entry) -> Text {
