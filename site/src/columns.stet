@@ -4,6 +4,7 @@ import ./editor
 import ./engravings { Engraving }
 import ./evening
 import ./party
+import ./pivot { TryTurn }
 import ./placings { Placing }
 import ./scoring { Part }
 import ./wording
@@ -73,6 +74,8 @@ view Leeway(placing: Placing) {
         {wording.room_to_spare(clearance)}
       </p>
     }
+    if wording.way_out(placing.remedy) is some(sentence) { <p class="way-out">{sentence}</p> }
+    if placing.remedy is :turn(turn) { <TryTurn turn={turn}/> }
   </div>
 }
 

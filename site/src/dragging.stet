@@ -16,6 +16,8 @@ const least_pull = 15.0
 
 var grip: Grip? = none
 
+pub live in_hand = @grip?.piece
+
 // Only one pointer holds anything at a time, so a second finger is ignored.
 pub fn grab(piece: Piece, origin: Point, event: PointerEvent) {
   // The right button opens a menu, which would swallow the release and leave the piece stuck.
@@ -98,13 +100,13 @@ pub fn swing(trick: Trick, edge: Edge, event: KeyEvent) {
 pub fn pivot(event: KeyEvent) {
   if event.key is not "ArrowLeft" | "ArrowRight" { return }
   (right, _) = take_arrow(event) else return
-  if @grip?.piece is some(:magician) | some(:edge(_, _)) { return }
+  if @in_hand is some(:magician) | some(:edge(_, _)) { return }
   party.make(:face(angles.turn_by(right, party.current.facing)))
 }
 
 // A key leaves such a piece alone, since a step from where it's held would save the drag too.
 fn is_in_hand(id: Int) -> Bool {
-  match @grip?.piece {
+  match @in_hand {
     some(:guest(held)) | some(:edge(held, _)) => held == id
     some(:magician) | none => false
   }

@@ -5,6 +5,7 @@ import ./evening { Evening, Step }
 import ./example
 import ./judging
 import ./scoring { Reweighting }
+import ./turning { Turn }
 
 type Drag = Step where it is :face(_) | :move_guest(_, _) | :set_wedge(_, _)
 
@@ -57,6 +58,13 @@ pub fn make(step: Step) {
   before = begin_step()
   save_adjustment(step)
   remember(before)
+}
+
+// A turn's promise only holds for the evening that it was offered for. If this tab slept through a
+// save, it shows what's now on offer instead.
+pub fn take_turn(turn: Turn) {
+  shown = copy @current
+  if catch_up() == shown { make(:face(turn.to)) }
 }
 
 pub fn write_in_book(step: Step) {

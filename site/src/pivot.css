@@ -11,7 +11,10 @@
 .reach:hover { fill: #2b21181a }
 .pivot:focus-visible > .reach { stroke: var(--black); stroke-width: 2 }
 
+.try-turn { justify-self: center }
+
 @media (width < 34rem) {
+  .try-turn { min-height: 2.75rem }
   .pivot > .reach { scale: 1.65 }
   .arrow > .reach { scale: 1.33; transform-box: fill-box; transform-origin: center }
 }

@@ -1,7 +1,9 @@
-// What the magician is turned by: his figure, and an arrow that runs on a track in front of it.
+// What the magician is turned by: his figure, an arrow on a track in front of it, and a button.
 import ./angles { Facing, max_facing }
 import ./dragging
 import ./geometry { Point }
+import ./party
+import ./turning { Turn }
 import ./wording
 
 const track = 66.0
@@ -49,4 +51,11 @@ pub view Pivot(facing: Facing) {
 view Arc(degrees: Int, ...path) {
   end = on_track(degrees)
   <path d="M{-end.x} {end.y} A{track} {track} 0 0 1 {end.x} {end.y}" .../>
+}
+
+// What's offered during a drag can't be taken, since the drag may yet be called off.
+pub view TryTurn(turn: Turn) {
+  <button class="small try-turn" on.click={if dragging.in_hand is none { party.take_turn(turn) }}>
+    "Try that turn"
+  </button>
 }

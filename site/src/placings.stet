@@ -1,7 +1,8 @@
 // How each trick's column is marked.
+import ./angles { Facing }
 import ./evening { Evening }
 import ./judging { Entry, Verdict }
-import ./turning { Clearance }
+import ./turning { Clearance, Remedy, Turn }
 import ./wording
 
 pub table Standing | label: Str {
@@ -17,7 +18,7 @@ claim every standing: Standing {
     and (standing.label == "Runner-up") == (standing == :runner_up)
 }
 
-pub data Placing { entry: Entry, standing: Standing, reason: Text?, clearance: Clearance? }
+pub data Placing { entry: Entry, standing: Standing, reason: Text?, clearance: Clearance?, remedy: Remedy }
 
 pub fn of(evening: Evening) -> List<Placing> {
   claim result.map(placing => placing.entry) == evening.entries()
@@ -42,6 +43,7 @@ pub fn of(evening: Evening) -> List<Placing> {
 
   claim every at, placing in result {
     placing.clearance == turning.clearance(evening.tricks[at], evening.guests, evening.facing)
+      and placing.remedy == turning.remedy(evening.tricks[at], evening.guests, evening.facing)
   }
 
   entries = evening.entries()
@@ -54,6 +56,7 @@ pub fn of(evening: Evening) -> List<Placing> {
       standing: standing_of(entry, position, verdict),
       reason,
       clearance: turning.clearance(entry.trick, evening.guests, evening.facing),
+      remedy: turning.remedy(entry.trick, evening.guests, evening.facing),
     })
   }
 
@@ -64,4 +67,20 @@ fn standing_of(entry: Entry, position: Size, verdict: Verdict) -> Standing {
   if entry.is_ruled_out() { return :ruled_out }
   if verdict.winner() == position { return :winner }
   if verdict is :contested(_, second) and second == position { :runner_up } else { :safe }
+}
+
+// An offer would mislead him if he took it and the column then said anything else, or if he could
+// have had as much room by turning less.
+pub proof fn a_turn_keeps_its_promise(evening: Evening, at: Size, turn: Turn, tried: Evening) {
+  require at < evening.tricks.size and of(evening)[at].remedy == :turn(turn)
+  require tried.tricks == evening.tricks and tried.guests == evening.guests
+
+  spec shown = of(tried)[at]
+  claim if tried.facing == turn.to {
+    shown.standing != :ruled_out and shown.clearance?.degrees == turn.room
+  }
+
+  claim if (tried.facing - evening.facing).abs() < (turn.to - evening.facing).abs() {
+    shown.standing == :ruled_out or (shown.clearance is some(left) and left.degrees < turn.room)
+  }
 }

@@ -1,12 +1,14 @@
 import test_tabs { BrowserTab, css, open_tab, role }
-import ./reading { stance, standings, winner }
-import ./staging { miser, open_evening, small_party }
+import ./reading { reasons, stance, standings, winner }
+import ./staging { miser, open_evening, prophecy, small_party }
 
 with test_tabs
 
 fn leeway(tab: BrowserTab, column: Int) -> List<Text> {
   tab.texts(css(".entry.ink-{column} .leeway > *"))
 }
+
+fn try_turn(tab: BrowserTab, column: Int) { tab.click(css(".entry.ink-{column} .try-turn")) }
 
 test "each safe trick names the guest who's nearest to seeing it" {
   tab = open_tab("/")
@@ -33,6 +35,7 @@ test "under 10° is a close call, which is repeated under the winner and alters 
     expect tab.texts(css(".entry.ink-0 .close-call")) == [warning] and standings(tab) == before
   }
 
+  expect leeway(tab, 0)[1..] == ["Turn 9° right, and you have 10° to spare.", "Try that turn"]
   tab.press("shift+left")
   expect standings(tab)[0] == "Ruled out" and tab.count(css(".close-call")) == 0
 }
@@ -51,4 +54,87 @@ test "a save with no facing faces the hearth, and the earlier of two equally nea
 test "with no guests, nothing is said of room" {
   tab = open_evening(small_party([miser], []))
   expect winner(tab) == "The Miser’s Farewell" and leeway(tab, 0).is_empty()
+}
+
+test "a ruled-out trick is offered a turn, which comes true and is one step to undo" {
+  tab = open_tab("/")
+  expect leeway(tab, 2) == ["Turn 30° left, and you have 10° to spare.", "Try that turn"]
+  tab.click("Try that turn")
+  expect leeway(tab, 2) == ["Little Ivy is 10° from seeing it."]
+  expect reasons(tab) == ["Uncle Ray would see the coin clipped behind your fingers."]
+  expect winner(tab) == "The Restless Queen"
+  expect tab.texts(css(".advice"))
+    == ["Lower Pocket space from 3 to 1, and The Wedded Rings goes ahead, 63 to 62."]
+  tab.click("Undo")
+  expect stance(tab) == "Facing the hearth" and tab.is_disabled("Undo")
+}
+
+test "if no turn leaves 10°, the one that leaves the most is offered, and then no other" {
+  tab = open_evening(small_party([miser], [30, 90, 154]))
+  expect leeway(tab, 0)[0] == "Turn 19° right, and you have 4° to spare."
+  try_turn(tab, 0)
+  expect leeway(tab, 0) == ["A close call: Bob is 4° from seeing it."]
+  tab.click("Undo")
+  for _ in 0..8 { tab.press_in("Cy", "shift+left") }
+  expect leeway(tab, 0)[0] == "Turn 42° left, and you have 2° to spare."
+}
+
+fn set_prophecy_width(tab: BrowserTab, width: Int) {
+  tab.click("Revise The Sealed Prophecy")
+  tab.type("Width of the wedge", "{width}")
+  tab.click("Save")
+}
+
+test "he turns right if either way would do, and not at all for a full circle or no wedge" {
+  tab = open_evening(small_party([prophecy], [180]))
+  expect winner(tab) == "Nothing, as yet"
+  expect leeway(tab, 0)[0] == "Turn 20° right, and you have 10° to spare."
+  set_prophecy_width(tab, 360)
+  expect leeway(tab, 0) == ["No turn would hide it."]
+  set_prophecy_width(tab, 0)
+  expect winner(tab) == "The Sealed Prophecy" and leeway(tab, 0).is_empty()
+}
+
+test "a turn past the limit isn't offered, and only the winner's close call is repeated" {
+  tab = open_evening(small_party([0, 1, 2, 3, 4], [34, 90, 146]))
+  expect winner(tab) == "The Wedded Rings" and tab.count(css(".verdict .close-call")) == 0
+  expect leeway(tab, 0) == ["No turn would hide it."]
+  expect leeway(tab, 3) == [
+    "A close call: Cy is 4° from seeing it.",
+    "Turn 6° right, and you have 10° to spare.",
+    "Try that turn",
+  ]
+}
+
+test "a turn may go from one limit to the other" {
+  var planned = small_party([miser], [20, 75, 130])
+  planned.apply(:face(-60))
+  tab = open_evening(planned)
+  expect leeway(tab, 0)[0] == "Turn 120° right, and you have 5° to spare."
+  try_turn(tab, 0)
+  expect stance(tab) == "Facing 60° right of the hearth"
+}
+
+test "a turn that was offered before a save that the tab slept through is offered afresh" {
+  tab = open_evening(small_party([miser], [100]))
+  text = tab.stored(:local, "evening") else panic("nothing was saved")
+  tab.store(:local, "evening", text.replace(`"bearing":100`, `"bearing":120`), is_heard: false)
+  try_turn(tab, 0)
+  expect stance(tab) == "Facing the hearth"
+  expect leeway(tab, 0)[0] == "Turn 20° left, and you have 10° to spare."
+}
+
+test "a turn that's offered during a drag can't be taken until it's over" {
+  tab = open_tab("/")
+
+  // In a shorter window, focusing the button would scroll the plan from under the pointer.
+  tab.resize(1280, 1400)
+  tab.hover("Uncle Ray")
+  tab.pointer_down()
+  tab.point_at(css(".plan"), 270.0, 0.0)
+  tab.press_in(css(".entry.ink-0 .try-turn"), "enter")
+  expect stance(tab) == "Facing the hearth"
+  tab.pointer_up()
+  tab.press("enter")
+  expect leeway(tab, 0) == ["Uncle Ray is 10° from seeing it."]
 }

@@ -4,7 +4,7 @@ import ./evening { Evening }
 import ./guests { Spot }
 import ./judging { Entry }
 import ./scoring { Criterion, Rating, Reweighting, Weights }
-import ./turning { Clearance }
+import ./turning { Clearance, Remedy, Turn }
 
 // The sentence under the winner, and the change that it names, if it names one.
 pub data Advice { sentence: Text, change: Reweighting? = none }
@@ -78,6 +78,16 @@ pub fn reason(entry: Entry) -> Text {
 pub fn room_to_spare(clearance: Clearance) -> Text {
   warning = if clearance.is_close() { "A close call: " } else { "" }
   "{warning}{clearance.guest.name} is {clearance.degrees}° from seeing it."
+}
+
+pub fn way_out(remedy: Remedy) -> Text? {
+  claim (result == "No turn would hide it.") == (remedy is :hopeless)
+
+  match remedy {
+    :stay => none
+    :turn(turn) => "Turn {sideways(turn.to - turn.from)}, and you have {turn.room}° to spare."
+    :hopeless => "No turn would hide it."
+  }
 }
 
 pub fn margin(winner: Entry, runner_up: Entry) -> Text {
