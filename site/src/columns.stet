@@ -26,7 +26,7 @@ pub view Columns() {
       <p class="aside blank-page">"These pages are waiting for your first trick."</p>
     }
     <div class="entries" tabindex="-1">
-      for position, placing in placings.of(party.current) key placing.entry.trick.id {
+      for position, placing in party.columns key placing.entry.trick.id {
         <Column placing={placing} position={position}/>
       }
     </div>

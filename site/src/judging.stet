@@ -40,7 +40,7 @@ pub fn assess(trick: Trick, weights: Weights, audience: [Guest], facing: Facing)
 }
 
 // The highest of the totals that qualify. A tie goes to the earlier one.
-fn best(totals: [Int], qualifies: pure fn(Size) -> Bool) -> Size? {
+pub fn best(totals: [Int], qualifies: pure fn(Size) -> Bool) -> Size? {
   claim if result is some(found) { found < totals.size and qualifies(found) }
   claim every at, total in totals {
     if qualifies(at) {

@@ -4,6 +4,7 @@ import extra/undo { History }
 import ./evening { Evening, Step }
 import ./example
 import ./judging
+import ./placings
 import ./scoring { Reweighting }
 import ./turning { Turn }
 
@@ -24,6 +25,7 @@ var trial: Drag? = none
 
 pub live current = with_trial(@saved.value, @trial)
 pub live entries = @current.entries()
+pub live columns = placings.of(@current)
 pub live verdict = judging.decide(@entries)
 pub live favorite = judging.favorite(@entries)
 

@@ -1,4 +1,4 @@
-// How each trick's column is marked.
+// How each trick's column is marked, and whose turn the verdict repeats.
 import ./angles { Facing }
 import ./evening { Evening }
 import ./judging { Entry, Verdict }
@@ -83,4 +83,46 @@ pub proof fn a_turn_keeps_its_promise(evening: Evening, at: Size, turn: Turn, tr
   claim if (tried.facing - evening.facing).abs() < (turn.to - evening.facing).abs() {
     shown.standing == :ruled_out or (shown.clearance is some(left) and left.degrees < turn.room)
   }
+}
+
+// The ruled-out trick that a turn would make tonight's, and that turn.
+pub fn rescue(columns: [Placing]) -> (Size, Turn)? {
+  totals = columns.map(column => column.entry.total)
+  at = try judging.best(totals, it => columns[it].remedy is not :hopeless)
+  :turn(turn) = columns[at].remedy else return none
+  if columns[at].entry.is_ruled_out() { (at, turn) } else { none }
+}
+
+// It's ruled out, some turn would hide it, and it would be ahead of the winner, if there is one.
+spec fn is_worth_a_turn(evening: Evening, at: Size) -> Bool {
+  entries = evening.entries()
+  entries[at].is_ruled_out()
+    and (any other: Facing { not turning.is_seen(evening.tricks[at], evening.guests, other) })
+    and if judging.decide(entries).winner() is some(winner) {
+      judging.outranks(entries, at, winner)
+    } else {
+      true
+    }
+}
+
+pub proof fn the_verdict_picks_the_best_turn(evening: Evening, other: Size) {
+  require other < evening.tricks.size
+
+  spec picked = rescue(of(evening))
+  claim if picked is some((at, turn)) {
+    is_worth_a_turn(evening, at) and of(evening)[at].remedy == :turn(turn)
+  }
+
+  claim if is_worth_a_turn(evening, other) {
+    picked is some((at, _)) and (at == other or judging.outranks(evening.entries(), at, other))
+  }
+}
+
+// The verdict would mislead him if its turn also hid some better trick, which then won instead.
+pub proof fn the_verdicts_turn_wins(evening: Evening, at: Size, turn: Turn, tried: Evening) {
+  require rescue(of(evening)) == some((at, turn))
+  require tried.tricks == evening.tricks and tried.guests == evening.guests
+  require tried.weights == evening.weights and tried.facing == turn.to
+
+  claim of(tried)[at].standing == :winner and of(tried)[at].clearance?.degrees == turn.room
 }

@@ -19,11 +19,13 @@
 
 .close-call { margin-top: 0.5rem }
 
-.advice {
+.advice, .rescue {
   padding-top: 0.65rem;
   border-top: 1px solid var(--hairline);
   font-size: 1.08rem;
 }
+
+.fallen + .rescue { padding-top: 0; border-top: none }
 
 button { justify-self: center }
 
@@ -38,4 +40,5 @@ button { justify-self: center }
 
 @media (width < 34rem) {
   .choice :global(.engraving) { display: none }
+  button { min-height: 2.75rem }
 }

@@ -1,7 +1,8 @@
-// The winner, and under it the change of weight that would put the runner-up ahead.
+// The winner, and under it the change of weight or the turn that would put another trick ahead.
 import ./engravings { Engraving }
 import ./party
-import ./turning
+import ./pivot { TryTurn }
+import ./placings
 import ./wording
 
 pub view Verdict() {
@@ -16,6 +17,7 @@ pub view Verdict() {
     </div>
     <Advice/>
     <FallenFavorite/>
+    <Rescue/>
   </section>
 }
 
@@ -27,8 +29,7 @@ view Winner(position: Size) {
   if party.verdict is :contested(_, runner_up) {
     <p class="aside margin">{wording.margin(winner, party.entries[runner_up])}</p>
   }
-  if turning.clearance(winner.trick, party.current.guests, party.current.facing) is some(clearance)
-      and clearance.is_close() {
+  if party.columns[position].clearance is some(clearance) and clearance.is_close() {
     <p class="close-call">{wording.room_to_spare(clearance)}</p>
   }
 }
@@ -62,4 +63,11 @@ view FallenFavorite() {
   if favorite.total > winner.total {
     <p class="fallen">"{favorite.trick.name} scores higher, but {wording.reason(favorite)}"</p>
   }
+}
+
+view Rescue() {
+  (at, turn) = placings.rescue(party.columns) else return
+
+  <p class="rescue">{wording.rescue(party.entries[at].trick.name, turn)}</p>
+  <TryTurn turn={turn}/>
 }

@@ -1,9 +1,9 @@
 import test_tabs { BrowserTab, css, open_tab }
 import ./angles { Wedge }
 import ./evening { Evening }
-import ./reading { standings, totals, winner }
+import ./reading { stance, standings, totals, winner }
 import ./scoring { Criterion, Rating, Ratings, Weights }
-import ./staging { open_evening }
+import ./staging { example_after, open_evening, prophecy, small_party, uncle_behind_sofa }
 import ./tricks { Trick }
 
 with test_tabs
@@ -113,4 +113,44 @@ test "a third trick that would be level with the runner-up, but is later, isn't 
   expect tab.texts(css(".advice")) == ["Lower Surprise from 5 to 0, and B goes ahead, 12 to 10."]
   tab.click("Try that weight")
   expect winner(tab) == "B" and totals(tab) == ["10", "12", "12"]
+}
+
+fn rescue(tab: BrowserTab) -> Text? { tab.texts(css(".rescue")).first() }
+
+test "the verdict offers a turn only for a trick that would be ahead of the winner" {
+  tab = open_tab("/")
+  expect rescue(tab) is none
+  tab.click("Try that turn")
+  expect rescue(tab)
+    == "Turn 20° right, and The Miser’s Farewell is tonight’s trick, with 10° to spare."
+
+  // The Miser, being earlier, is still ahead at 67 all, but not at 62 to 64.
+  tab.type("Weight of Reset time", "1")
+  expect rescue(tab) is not none
+  tab.type("Weight of Reset time", "0")
+  expect rescue(tab) is none
+}
+
+test "the verdict's turn comes true, and outlasts a reload" {
+  tab = open_evening(example_after([uncle_behind_sofa]))
+  expect rescue(tab)
+    == "Turn 35° right, and The Miser’s Farewell is tonight’s trick, with 10° to spare."
+  tab.click(css(".verdict .try-turn"))
+  tab.reload()
+  expect stance(tab) == "Facing 35° right of the hearth" and rescue(tab) is none
+  expect winner(tab) == "The Miser’s Farewell" and totals(tab)[0] == "72"
+  expect tab.texts(css(".ink-2 .way-out")) == ["Turn 65° left, and you have 10° to spare."]
+}
+
+test "the verdict offers a turn when nothing is safe" {
+  tab = open_evening(small_party([prophecy], [180]))
+  expect winner(tab) == "Nothing, as yet"
+  expect rescue(tab)
+    == "Turn 20° right, and The Sealed Prophecy is tonight’s trick, with 10° to spare."
+}
+
+test "the verdict passes over a better trick that no turn would hide" {
+  tab = open_evening(small_party([0, 1, 2, 3, 4], [34, 90, 146]))
+  expect rescue(tab)
+    == "Turn 41° right, and The Restless Queen is tonight’s trick, with 10° to spare."
 }

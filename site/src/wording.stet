@@ -90,6 +90,10 @@ pub fn way_out(remedy: Remedy) -> Text? {
   }
 }
 
+pub fn rescue(name: Str, turn: Turn) -> Text {
+  "Turn {sideways(turn.to - turn.from)}, and {name} is tonight’s trick, with {turn.room}° to spare."
+}
+
 pub fn margin(winner: Entry, runner_up: Entry) -> Text {
   lead = winner.total - runner_up.total
   if lead == 0 {
