@@ -28,10 +28,12 @@ pub type Action =
   | tear_out(trick: Pick)
   | send_home(guest: Pick)
   | take_advice
+  | take_turn(trick: Pick)
   | reload
 
 data ModelTrick { name: Text, ratings: List<Int>, start: Int, width: Int }
 data ModelGuest { name: Text, bearing: Int }
+data ModelTurn { degrees: Int, room: Int }
 
 pub type Model { tricks: List<ModelTrick>, guests: List<ModelGuest>, weights: List<Int>, facing: Int }
 
@@ -96,6 +98,13 @@ pub fn Model.act(edit self, tab: BrowserTab, action: Action) {
       tab.click("Try that weight")
       @weights = weights
     }
+    :take_turn(pick) => {
+      offered = @tricks.filter(trick => @offer(trick) is not none)
+      if offered.is_empty() { return }
+      trick = offered[pick % offered.size]
+      tab.click(css(".entry[aria-label='{trick.name}'] .try-turn"))
+      @facing += @offer(trick)?.degrees else panic("it was offered")
+    }
     :reload => tab.reload()
   }
 }
@@ -115,6 +124,8 @@ pub fn Model.expect_shown(self, tab: BrowserTab) {
   expect standings(tab) == @tricks.map(trick => mark(ranking.find(trick)))
   expect tab.texts(css(".advice")).first() == @advice()
   expect tab.is_visible("Try that weight") == (@advised_weights() is not none)
+  expect tab.texts(css(".leeway p")) == @leeway()
+  expect tab.texts(css(".rescue")).first() == @rescue()
 
   (ruled_out, given) = (@tricks.filter(trick => not ranking.has(trick)), reasons(tab))
   expect given.size == ruled_out.size
@@ -140,6 +151,7 @@ fn ModelTrick.total(self, weights: [Int]) -> Int {
 }
 
 fn ModelTrick.shows_to(self, guest: ModelGuest, facing: Int) -> Bool {
+  if @width == 0 { return false }
   List.filled_by(@width + 1, degrees => (facing + @start + degrees).floor_mod(360)).has(guest.bearing)
 }
 
@@ -200,4 +212,63 @@ pub fn Model.advice(self) -> Text? {
     (false, true) =>
       "{opening} draws level at {ours}, and passes it as the earlier in the book, {though}."
   }
+}
+
+// How far a guest is past the wedge's end, or short of its start. It's 0 or less inside.
+fn ModelTrick.room_from(self, guest: ModelGuest, facing: Int) -> Int {
+  past_start = (guest.bearing - facing - @start).floor_mod(360)
+  min(past_start - @width, 360 - past_start)
+}
+
+// Tries each turn, the smallest first and right before left, and stops once it has 10° to spare.
+fn Model.offer(self, trick: ModelTrick) -> ModelTurn? {
+  if trick.width == 0 { return none }
+  var best = ModelTurn { degrees: 0, room: 0 }
+  for size in 0..=120 {
+    for degrees in [size, -size] {
+      if best.room >= 10 or (@facing + degrees).abs() > 60 { continue }
+      room = try @guests.map(guest => trick.room_from(guest, @facing + degrees)).min()
+      if room > best.room { best = ModelTurn { degrees, room } }
+    }
+  }
+
+  if best.degrees == 0 { none } else { best }
+}
+
+fn ModelTurn.words(self) -> Text {
+  "Turn {@degrees.abs()}° {if @degrees > 0 { "right" } else { "left" }}"
+}
+
+// All that the columns say of room and turns.
+pub fn Model.leeway(self) -> List<Text> {
+  safe = @ranking()
+  var said = List<Text>()
+  for trick in @tricks {
+    nearest = @guests.sorted_by(guest => trick.room_from(guest, @facing)).first() else continue
+    if safe.has(trick) and trick.width > 0 {
+      room = trick.room_from(nearest, @facing)
+      sentence = "{nearest.name} is {room}° from seeing it."
+      said.push(if room < 10 { "A close call: {sentence}" } else { sentence })
+    }
+
+    if @offer(trick) is some(turn) {
+      said.push("{turn.words()}, and you have {turn.room}° to spare.")
+    } else if not safe.has(trick) {
+      said.push("No turn would hide it.")
+    }
+  }
+
+  said
+}
+
+// Goes down from the best trick, as far as the winner.
+pub fn Model.rescue(self) -> Text? {
+  tonight = @ranking().first()?.name
+  for trick in @tricks.sorted_by(it => -it.total(@weights)) {
+    if trick.name == tonight { break }
+    turn = @offer(trick) else continue
+    return "{turn.words()}, and {trick.name} is tonight’s trick, with {turn.room}° to spare."
+  }
+
+  none
 }

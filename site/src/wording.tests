@@ -1,6 +1,7 @@
 import ./example
 import ./guests { Spot }
 import ./model { Model }
+import ./placings
 import ./scoring { Ratings }
 import ./tricks { Trick }
 
@@ -68,4 +69,39 @@ test "a wedge is described from the magician's own left and right" {
     == "Shows from dead behind, clockwise to dead ahead."
   expect exposure(Wedge { start: 10, width: 0 }) == "Safe from every side."
   expect exposure(Wedge { start: 10, width: 360 }) == "Shows from every side."
+}
+
+// Guests and edges at multiples of 6° often tie, and narrow wedges often fit between guests.
+type Sixth = Int where 0 <= it < 60
+
+test "room and turns are what a plain model gives, word for word" (
+  wedges: [(Sixth, Sixth); 5],
+  places: [Sixth; 5],
+  facing: Facing,
+) {
+  var party = example.party()
+  party.apply(:face(facing))
+  for at, place in places {
+    party.apply(:move_guest(party.guests[at].id, Spot { bearing: place * 6, distance: 90 }))
+  }
+
+  for spread in [1, 2, 6] {
+    for at, (start, width) in wedges {
+      party.apply(:set_wedge(party.tricks[at].id, Wedge {
+        start: start * 6,
+        width: width * spread,
+      }))
+    }
+
+    columns = placings.of(party)
+    var said = List<Text>()
+    for column in columns {
+      if column.clearance is some(clearance) { said.push(room_to_spare(clearance)) }
+      if way_out(column.remedy) is some(sentence) { said.push(sentence) }
+    }
+
+    expect said == Model(party).leeway()
+    expect placings.rescue(columns).map(((at, turn)) => rescue(party.tricks[at].name, turn))
+      == Model(party).rescue()
+  }
 }
