@@ -12,7 +12,7 @@
 
 .sightline { stroke: var(--red); stroke-width: 2; stroke-dasharray: 0.1 5; stroke-linecap: round }
 
-.guest {
+.guest, .raised {
   cursor: grab;
   outline: none;
   stroke: var(--black);
@@ -34,6 +34,13 @@
       clamp(50% - var(--room-left) / var(--enlarged), 0px, var(--room-right) / var(--enlarged) - 50%)
     );
   }
+}
+
+/* Its wider halo blots out any name beneath it. */
+.raised {
+  pointer-events: none;
+
+  text { stroke-width: 9 }
 }
 
 .body { --enlarged: 1; scale: var(--enlarged) }

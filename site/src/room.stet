@@ -1,5 +1,6 @@
 // The plan of the room, with every trick's wedge and every guest.
 import ./dragging
+import ./evening { Evening }
 import ./geometry { Point, walls }
 import ./guest_list { GuestList }
 import ./guests { Guest }
@@ -10,6 +11,9 @@ import ./scenery { Plan }
 import ./studying
 import ./wedges { CastWedge, Ring }
 import ./wording
+
+var pointed_id: Int? = none
+var focused_id: Int? = none
 
 pub view Room() {
   var shows_guest_list = false
@@ -41,6 +45,7 @@ pub view Room() {
       }
       <Pivot facing={@facing}/>
       for guest in party.current.guests { <Token guest={guest}/> }
+      <RaisedNames/>
       <studying.Handles/>
     </Plan>
     <p class="stance">{wording.stance(@facing)}</p>
@@ -56,10 +61,13 @@ pub view Room() {
   </section>
 }
 
+fn sees_any_trick(guest: Guest, evening: Evening) -> Bool {
+  evening.tricks.any(trick => judging.can_see(guest, trick, evening.facing))
+}
+
 view Token(guest: Guest) {
   live point = geometry.point_of(guest.spot).rounded()
-  live facing = party.current.facing
-  live is_witness = party.current.tricks.any(trick => judging.can_see(guest, trick, @facing))
+  live is_witness = sees_any_trick(guest, party.current)
 
   if @is_witness {
     hands = geometry.along(guest.spot.bearing, 22.0)
@@ -74,9 +82,13 @@ view Token(guest: Guest) {
     aria-label={guest.name}
     aria-valuemax="359"
     aria-valuenow={guest.spot.bearing}
-    aria-valuetext={wording.whereabouts(guest.spot, @facing)}
+    aria-valuetext={wording.whereabouts(guest.spot, party.current.facing)}
     on.pointerdown={dragging.grab(:guest(guest.id), @point, event)}
     on.keydown={dragging.walk(guest, event)}
+    on.pointerenter={@pointed_id = guest.id}
+    on.pointerleave={@pointed_id = none}
+    on.focus={@focused_id = guest.id}
+    on.blur={@focused_id = none}
   >
     <g class="body">
       <circle class="reach" r="24"/>
@@ -88,6 +100,28 @@ view Token(guest: Guest) {
       </g>
       <NameTag name={guest.name} point={@point}/>
     </g>
+  </g>
+}
+
+// These are drawn again over the crowd, since moving a guest to the front would lose their focus
+// and change the order of Tab.
+view RaisedNames() {
+  if @focused_id is some(id) { <RaisedName id={id}/> }
+  if @pointed_id is some(id) { <RaisedName id={id}/> }
+  if dragging.in_hand is some(:guest(id)) { <RaisedName id={id}/> }
+}
+
+view RaisedName(id: Int) {
+  guest = party.current.guests[party.current.find_guest(id) else return]
+  point = geometry.point_of(guest.spot).rounded()
+
+  <g
+    class="raised"
+    class.witness={sees_any_trick(guest, party.current)}
+    transform="translate({point.x} {point.y})"
+    aria-hidden="true"
+  >
+    <g class="body"><NameTag name={guest.name} point={point}/></g>
   </g>
 }
 

@@ -177,6 +177,12 @@ test "a guest doesn't follow a mouse whose release went unreported" {
   expect standings(tab)[0] == "Ruled out"
 }
 
+// All that shows but the raised names, which follow the pointer and the focus.
+fn screen_of(tab: BrowserTab) -> Text {
+  raised = tab.texts(css(".raised")).join(" ")
+  tab.screen().replace("> {raised} <Wedge’s start", "> <Wedge’s start")
+}
+
 type Interruption = escape | move_over_plan | move_elsewhere | fresh_press
 
 test "a drag that's called off leaves the evening, Undo and Redo as they were" {
@@ -184,13 +190,13 @@ test "a drag that's called off leaves the evening, Undo and Redo as they were" {
   tab = open_tab("/")
   for pressed in ["left", "left", "ctrl+z"] { tab.press_in("Grandma", pressed) }
   piece = each("Uncle Ray", "Wedge’s start", "Wedge’s end", "Your facing")
-  (shown, saved) = (tab.screen(), tab.stored(:local, "evening"))
+  (shown, saved) = (screen_of(tab), tab.stored(:local, "evening"))
   place = tab.attribute(piece, "transform")
 
   tab.hover(piece)
   tab.pointer_down()
   tab.point_at(plan, 270.0, 0.0)
-  expect tab.screen() != shown
+  expect screen_of(tab) != shown
   match each(Interruption.all) {
     :escape => tab.press("escape")
     :move_over_plan => move_with_no_button(tab, plan)
@@ -198,12 +204,12 @@ test "a drag that's called off leaves the evening, Undo and Redo as they were" {
     :fresh_press => tab.fire_event(plan, "pointerdown")
   }
 
-  expect tab.screen() == shown and tab.attribute(piece, "transform") == place
+  expect screen_of(tab) == shown and tab.attribute(piece, "transform") == place
 
   // Nor does it carry on when the button is next down.
   tab.point_at(plan, 260.0, 10.0)
   tab.pointer_up()
-  expect tab.screen() == shown and tab.stored(:local, "evening") == saved
+  expect screen_of(tab) == shown and tab.stored(:local, "evening") == saved
   tab.click("Undo")
   expect tab.attribute("Grandma", "aria-valuenow") == "318" and tab.is_disabled("Undo")
 }
@@ -288,4 +294,31 @@ test "the wedges turn with him, and the guests stay put, though their directions
   expect tab.attribute(css(".preview .nose"), "transform") == "rotate(35)"
   expect tab.value("Start of the wedge") == "75" and tab.count(css(".preview .seen")) == 0
   expect tab.texts(css("figcaption")) == ["Nobody stands in this wedge tonight."]
+}
+
+// In a drawing, what comes later is on top.
+fn raised_names(tab: BrowserTab) -> List<Text> {
+  expect tab.count(css(".raised ~ .guest")) == 0
+  tab.texts(css(".guest ~ .raised"))
+}
+
+test "the name of a guest who's pointed at, focused or dragged is on top" {
+  tab = open_tab("/")
+  tab.resize(each(360, 1280), 800)
+  expect raised_names(tab).is_empty()
+  tab.focus("Grandma")
+  tab.point_at(plan, 155.6, -109.0)
+  expect raised_names(tab) == ["Grandma", "Uncle Ray"]
+
+  // He's carried onto Aunt Bea, and loses the focus on the way.
+  tab.pointer_down()
+  tab.point_at(plan, 73.0, -164.0)
+  tab.focus("Your facing")
+  expect raised_names(tab) == ["Uncle Ray"]
+  own = tab.bounding_box(css(".guest text", text: "Uncle Ray"))
+  expect tab.bounding_box(css(".raised text")) == own
+
+  tab.pointer_up()
+  tab.point_at(plan, -250.0, -200.0)
+  expect raised_names(tab).is_empty()
 }
