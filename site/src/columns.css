@@ -96,6 +96,8 @@ h3 {
   gap: 0.4rem;
   font-size: 0.95rem;
   line-height: 1.2;
+
+  p { text-wrap: balance }
 }
 
 .total {

@@ -1,5 +1,6 @@
 import test_tabs { css, open_tab }
 import ./reading { ratings, reasons, standings, totals }
+import ./staging { full_house, open_evening }
 
 with test_tabs
 
@@ -74,4 +75,28 @@ test "no row of columns starts with a rule, however they wrap" {
       }
     }
   }
+}
+
+test "the totals are level across each row, whatever is said above them" {
+  set_time_limit(120s)
+  tab = open_evening(full_house())
+  for (width, is_printing) in [(360, false), (700, true), (1100, false), (1280, false)] {
+    tab.resize(width, 800)
+    tab.set_printing(is_printing)
+    (entries, sums) = (tab.bounding_boxes(css(".entry")), tab.bounding_boxes(css(".total")))
+    for at in 1..8 {
+      expect (sums[at].y == sums[at - 1].y) == (entries[at].y == entries[at - 1].y)
+    }
+  }
+}
+
+test "on a phone, a full house's warnings fit, and a finger can press each turn" {
+  tab = open_evening(full_house())
+  tab.resize(360, 800)
+  expect tab.count(css(".close-call")) == 3 and not tab.overflows_horizontally(css("html"))
+  for at in 0..8 {
+    expect not tab.overflows_horizontally(css(".entry.ink-{at}"))
+  }
+
+  expect tab.bounding_boxes(css(".try-turn")).count(button => button.height >= 44.0) == 4
 }

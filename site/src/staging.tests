@@ -1,10 +1,11 @@
 // Sets up evenings for the page tests.
 import json
 import test_tabs { BrowserTab, open_blank_tab }
-import ./angles { Bearing }
+import ./angles { Bearing, Wedge }
 import ./evening { Evening, Step }
 import ./example
 import ./guests { Spot }
+import ./tricks { Trick }
 
 // Positions in the example's book.
 pub const miser = 0
@@ -24,6 +25,20 @@ pub fn small_party(tricks: [Int], bearings: [Bearing]) -> Evening {
   for at in tricks { planned.apply(:add_trick(example.party().tricks[at])) }
   for at, bearing in bearings {
     planned.apply(:invite(["Ann", "Bob", "Cy"][at], Spot { bearing, distance: 95 }))
+  }
+
+  planned
+}
+
+// Every place in the book and the room is taken, and every trick is ruled out or a close call.
+pub fn full_house() -> Evening {
+  var planned = small_party([0, 1, 2, 3, 4], [])
+  for (name, like, start) in [("Six", 3, 3), ("Seven", 0, 90), ("Eight", 4, 200)] {
+    planned.apply(:add_trick(Trick { ..planned.tricks[like], name, wedge: Wedge { start, width: 6 } }))
+  }
+
+  for at in 0..evening.max_guests {
+    planned.apply(:invite("{"W".repeat(18)}{at}", Spot { bearing: at * 18, distance: 95 }))
   }
 
   planned
