@@ -35,7 +35,12 @@ data ModelTrick { name: Text, ratings: List<Int>, start: Int, width: Int }
 data ModelGuest { name: Text, bearing: Int }
 data ModelTurn { degrees: Int, room: Int }
 
-pub type Model { tricks: List<ModelTrick>, guests: List<ModelGuest>, weights: List<Int>, facing: Int }
+pub type Model {
+  tricks: List<ModelTrick>,
+  guests: List<ModelGuest>,
+  weights: List<Int>,
+  facing: Int,
+}
 
 pub fn Model.new(party: Evening) -> Model {
   tricks = party.tricks.map(trick => {
@@ -152,7 +157,9 @@ fn ModelTrick.total(self, weights: [Int]) -> Int {
 
 fn ModelTrick.shows_to(self, guest: ModelGuest, facing: Int) -> Bool {
   if @width == 0 { return false }
-  List.filled_by(@width + 1, degrees => (facing + @start + degrees).floor_mod(360)).has(guest.bearing)
+  List
+    .filled_by(@width + 1, degrees => (facing + @start + degrees).floor_mod(360))
+    .has(guest.bearing)
 }
 
 // Goes a degree at a time, until the other edge is in the way.

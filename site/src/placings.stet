@@ -18,7 +18,13 @@ claim every standing: Standing {
     and (standing.label == "Runner-up") == (standing == :runner_up)
 }
 
-pub data Placing { entry: Entry, standing: Standing, reason: Text?, clearance: Clearance?, remedy: Remedy }
+pub data Placing {
+  entry: Entry,
+  standing: Standing,
+  reason: Text?,
+  clearance: Clearance?,
+  remedy: Remedy,
+}
 
 pub fn of(evening: Evening) -> List<Placing> {
   claim result.map(placing => placing.entry) == evening.entries()
@@ -97,7 +103,9 @@ pub fn rescue(columns: [Placing]) -> (Size, Turn)? {
 spec fn is_worth_a_turn(evening: Evening, at: Size) -> Bool {
   entries = evening.entries()
   entries[at].is_ruled_out()
-    and (any other: Facing { not turning.is_seen(evening.tricks[at], evening.guests, other) })
+    and (any other: Facing {
+      not turning.is_seen(evening.tricks[at], evening.guests, other)
+    })
     and if judging.decide(entries).winner() is some(winner) {
       judging.outranks(entries, at, winner)
     } else {
@@ -125,4 +133,24 @@ pub proof fn the_verdicts_turn_wins(evening: Evening, at: Size, turn: Turn, trie
   require tried.weights == evening.weights and tried.facing == turn.to
 
   claim of(tried)[at].standing == :winner and of(tried)[at].clearance?.degrees == turn.room
+
+  spec now = evening.entries()
+  spec then = tried.entries()
+  prove at < now.size and of(evening)[at].remedy == :turn(turn)
+  a_turn_keeps_its_promise(evening, at, turn, tried)
+  prove every other, entry in then {
+    entry.total == now[other].total and of(evening)[other].entry == now[other]
+  }
+
+  // Whatever is safe after the turn wasn't hopeless, so it's among those that this trick beat.
+  prove every other, entry in then {
+    entry.is_ruled_out() or of(evening)[other].remedy is not :hopeless
+  }
+
+  prove every other, entry in then {
+    entry.is_ruled_out() or other == at or judging.outranks(then, at, other)
+  }
+
+  prove not then[at].is_ruled_out()
+  prove judging.decide(then).winner() == at
 }

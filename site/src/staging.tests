@@ -34,7 +34,11 @@ pub fn small_party(tricks: [Int], bearings: [Bearing]) -> Evening {
 pub fn full_house() -> Evening {
   var planned = small_party([0, 1, 2, 3, 4], [])
   for (name, like, start) in [("Six", 3, 3), ("Seven", 0, 90), ("Eight", 4, 200)] {
-    planned.apply(:add_trick(Trick { ..planned.tricks[like], name, wedge: Wedge { start, width: 6 } }))
+    planned.apply(:add_trick(Trick {
+      ..planned.tricks[like],
+      name,
+      wedge: Wedge { start, width: 6 },
+    }))
   }
 
   for at in 0..evening.max_guests {
