@@ -33,21 +33,25 @@ These are proved for every evening, of calls that return. The files are in site/
 
 | Rule | Where | Where the proof stops |
 |-|-|-|
-| Every trick has a column, in the book's order. It's marked "Ruled out", with a reason, exactly when a guest stands in its wedge, however well it scores. The guests held against it are just those who do, and the reason names each. | angles, judging, placings, wording | The rest of the reason's wording is only tested. |
+| Every trick has a column, in the book's order. It's marked "Ruled out", with a reason, exactly when a guest stands in its wedge as he now faces, however well it scores. The guests held against it are just those who do, and the reason names each. | angles, judging, placings, wording | The rest of the reason's wording is only tested. |
 | Each total is the sum of its four parts, and each part is a rating times its weight. | scoring, judging | The label beside each part is only tested. |
-| A slide, a drag, an arrow key on the plan, *Try that weight* and the guest list alter no rating. Their handlers, and any that's added later, can only save by one function, unless they call Undo, Redo or *Restore the example*. They only pass it steps that keep every rating. | app, party, evening | A trick's form, Undo, Redo and *Restore the example* may alter ratings. They're only tested, as are which keys mean Undo, and that one function's call to the browser's storage. The claims on handlers assume Stet's experimental model of a page. |
-| Each step does just what was asked, and leaves the other tricks, guests and weights as they were. It does nothing only if there's no room or no id left, its name is blank or taken, its spot is outdoors, or what it's about has gone. A trick is replaced or torn out only if it's still just as the step says he saw it. | evening | That a control asks for the right step is only tested. |
+| A slide, a drag, an arrow key on the plan, *Try that weight*, *Try that turn* and the guest list alter no rating. Their handlers, and any that's added later, can only save by one function, unless they call Undo, Redo or *Restore the example*. They only pass it steps that keep every rating. | app, party, evening | A trick's form, Undo, Redo and *Restore the example* may alter ratings. They're only tested, as are which keys mean Undo, and that one function's call to the browser's storage. The claims on handlers assume Stet's experimental model of a page. |
+| Each step does just what was asked, and leaves the other tricks, guests and weights, and his facing, as they were. So a turn alters no trick, rating, weight, total or guest's place. A step does nothing only if there's no room or no id left, its name is blank or taken, its spot is outdoors, or what it's about has gone. A trick is replaced or torn out only if it's still just as the step says he saw it. | evening | That a control asks for the right step is only tested. |
 | A trick or a guest's name that he has written is either kept, or refused with a reason and nothing changed. Applying a step never panics, whatever evening was saved. | evening | That a form asks for that reason and shows it is only tested. |
 | No guest stands in the winner's wedge. If any trick is safe there's a winner, and no safe trick has a higher total. The runner-up is the next best safe one, and their columns are the ones so marked. | evening, judging, placings | The margins, the tally and the note on a fallen favorite are only tested. |
 | The change of weight that's offered puts the real runner-up ahead of the real winner, which then no longer wins. It's the smallest that makes the runner-up tonight's trick, or failing that the smallest that passes the winner. If there's a runner-up, none is offered only if no position of any one slider would place it above the winner. *Try that weight* sets no weight but one that was offered. | scoring, judging, wording, app | The choice among equally small changes is only tested. |
 | The sentence is about that change and that runner-up. The totals that it quotes are those of the columns once the change is made, and it names a third trick exactly when that's then tonight's trick. | wording | The words for the change, and the phrase that sets out the two totals, as "draws level" or "goes ahead", are only tested. |
+| A trick has room to spare exactly when it's safe, has a wedge, and there's a guest. That's the fewest degrees that any guest would have to walk to see it, and the guest is the earliest who's that near. It's a close call exactly when it's under 10°. | angles, turning, placings | The sentence, and repeating it under the winner, are only tested. |
+| A turn is offered exactly when one would hide a ruled-out trick or better a close call. It leaves 10°, or failing that the most that any would. It's the smallest that does, and to the right on a tie. Once it's made, the trick is safe with just the room that was promised, and no smaller turn would have left as much. | turning, placings | The sentence, and that *Try that turn* makes that turn, are only tested. |
+| "No turn would hide it." is said exactly when the trick is ruled out at every facing allowed. | turning, placings, wording | That the limit is 60° is only tested. |
+| The verdict offers a turn exactly when one would hide a ruled-out trick that's ahead of any winner. It's the turn in the column of the best such trick, which is then tonight's, with the room that was promised. | placings | The sentence is only tested. |
 | A ◆ lands where it's sent, and the other edge stays put. If it meets that edge it stops, however long the drag, and the wedge never opens or closes by more than the pointer has turned. | angles | Turning the pointer's position into a bearing, and keeping hold of a drag between events, are only tested. |
 | The right mouse button takes hold of nothing. | dragging | This assumes Stet's model of a page too. |
 | No two tricks, and no two guests, share a name or an id. No name is blank, and every guest is indoors. | evening | Which names count as blank or alike, the tidying of a typed name, and where the walls are, are only tested. |
 
 **Checked at run time.** A saved evening is tested as it's read, against that last rule and the limits on its numbers. If it fails, the page says so and shows the example.
 
-**Only tested,** besides the last column: that the page shows these results, the drawing of the plan, the forms, saving, Undo, calling off a drag, and use in two tabs, even when one has slept through the other's save. One test makes generated changes on the page, and compares its ratings, totals, standings, reasons and advice with a plain model's (model.tests).
+**Only tested,** besides the last column: that the page shows these results, the drawing of the plan, turning by a drag or the keys, directions in words, where a newcomer is put, the forms, saving, Undo, calling off a drag, and use in two tabs, even when one has slept through the other's save. One test makes generated changes on the page, and compares its ratings, totals, standings, reasons, advice, room to spare and turns with a plain model's (model.tests).
 
 **Neither proved nor tested:** dragging by pen, and the look of each entry's raised capital, which a test can't measure.
 
@@ -59,6 +63,8 @@ These are proved for every evening, of calls that return. The files are in site/
 - Of equally small changes of weight, the advice gives the one on the earlier slider, and lowers it if either way would do.
 - If the advised change would make a third trick tonight's, the sentence names it.
 - A guest's name slides in from a side wall, and goes above them by the back wall, so that it shows whole unless it's wider than the room. The name of a guest who's pointed at, focused or dragged shows on top of the others.
+- Held by your figure, you face the way that it's pulled, once that's more than a tremor. Held by the arrow, you follow it. Either way you turn the short way round, so a pointer that strays behind you leaves you at the same limit.
+- *Try that turn* does nothing while a piece is being dragged, since that drag may be called off. Nor do the keys turn you while a ◆ is. If the tab slept through another's save, the button only brings the offer up to date.
 - A mouse that moves with no button down, or presses afresh, calls off its drag as Escape does. That leaves the evening and Undo as they were.
 - The book holds 8 tricks and the room 20 guests. Each needs a name of its own, whatever its case or the width of its spaces, though a trick may have a guest's. Names that only look alike, as with letters from two alphabets, count as different.
 - A saved evening that breaks a rule is set aside whole. It's neither mended nor offered as a file. At the next save its text is kept in the browser, under "evening.unread".
@@ -73,7 +79,7 @@ These are proved for every evening, of calls that return. The files are in site/
 
 ## The code
 
-The rules are in angles, scoring, tricks, guests, judging, evening and placings. The other files without vars or views are wording, geometry, names and example. The saved evening and its history are in party, and a drag in progress is in dragging. The rest are views, each with its style sheet beside it.
+The rules are in angles, scoring, tricks, guests, judging, turning, evening and placings. The other files without vars or views are wording, geometry, names and example. The saved evening and its history are in party, and a drag in progress is in dragging. The rest are views, each with its style sheet beside it.
 
 It uses Stet's look, icons, dialogs, toasts, tooltips, shortcuts and extra/undo. It leaves three parts that might have fitted:
 
