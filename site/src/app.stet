@@ -84,7 +84,7 @@ view Page() {
     <Colophon/>
     <Editor/>
     <dialog.ConfirmDialog/>
-    <toasts.ToastList/>
+    <toasts.ToastList class="notices"/>
     <tooltips.Tooltips/>
   </main>
 }

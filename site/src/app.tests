@@ -17,6 +17,23 @@ test "Undo brings back a trick that was torn out, and Redo takes it away again" 
   expect totals(tab) == ["72", "65", "57", "63"]
 }
 
+test "notices of tricks that were torn out don't cover the next form's Save" {
+  tab = open_tab("/")
+  for name in ["The Miser’s Farewell", "The Restless Queen"] {
+    tab.click("Revise {name}")
+    tab.click("Tear it out")
+    expect tab.is_visible("{name} was torn out of the book. Undo brings it back.")
+  }
+
+  tab.click("Revise The Wedded Rings")
+
+  // Measuring moves the test to Chromium, where a click fails if its button is covered.
+  expect tab.bounding_box("Save").y < 800.0
+  tab.type("Rating for Surprise", "1")
+  tab.click("Save")
+  expect totals(tab) == ["41", "57", "63"]
+}
+
 test "each whole slide is one step to undo" {
   tab = open_tab("/")
   tab.type("Weight of Surprise", "7")
