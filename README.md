@@ -70,7 +70,7 @@ These are proved for every evening, of calls that return. The files are in site/
 - A saved evening that breaks a rule is set aside whole. It's neither mended nor offered as a file. At the next save its text is kept in the browser, under "evening.unread".
 - A save that has been edited to leave no ids still opens, and refuses a new trick or guest with a reason.
 - The evening is kept in the browser's plain storage, so a browser that's killed can lose its last minute of saves.
-- *Tear it out* doesn't ask first, since Undo brings the trick back.
+- *Tear it out* doesn't ask first, since Undo brings the trick back. Its notice is hidden while a trick's form is open, where it could cover Save.
 - If another tab changes or tears out a trick whose form is open, Save adds the form's version as a new entry, which needs its own name and room in the book.
 - Escape and a reload ask before they lose a half-written trick. *Cancel* doesn't.
 - Escape abandons the renaming of a guest, and a reload drops a guest's name that was only typed.

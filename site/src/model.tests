@@ -66,6 +66,9 @@ pub fn Model.act(edit self, tab: BrowserTab, action: Action) {
       edit guest = @guests[pick % @guests.size]
       for _ in 0..presses { tab.press_in(guest.name, arrow.press) }
       guest.bearing = (guest.bearing + presses * arrow.across).floor_mod(360)
+
+      // A click that lowered this guest's name would send the test to Chromium, which is slow.
+      tab.focus("Guest list")
     }
     :pivot(arrow, presses) => {
       for _ in 0..presses { tab.press_in("Your facing", arrow.press) }

@@ -166,7 +166,10 @@ type Doing = slide | walk | advice | write | undo | redo
 fn carry_out(tab: BrowserTab, doing: Doing, number: Int) {
   match doing {
     :slide => tab.type("Weight of Reliability", "{number}")
-    :walk => tab.press_in("Uncle Ray", "left")
+    :walk => {
+      tab.press_in("Uncle Ray", "left")
+      tab.focus("Guest list")  // A click that lowered his name would need Chromium.
+    }
     :advice => tab.click("Try that weight")
     :write => add_trick(tab, "Trick {number}")
     :undo => tab.press("ctrl+z")
