@@ -10,11 +10,16 @@ It's written in Stet, whose pages are experimental and have been tried mostly in
     stet release        # writes the site to site/dist
     slow/plant-mistakes # plants mistakes that once got past the tests, and sees each caught
 
+## A question for the owner
+
+Should *Short list* put away a ruled-out trick that's 10 points or more behind? Its ticket makes no exception for one, but the brief says that a ruled-out trick "stays visible with the reason", and only its column gives that reason. The ticket doesn't mention that rule, and none of its cases meets it, so the column stays.
+
 ## Using it
 
 - **Place the guests** by dragging them about the plan. Try Uncle Ray behind the sofa. *Guest list* invites, renames and removes them.
 - **Turn** by dragging your figure, or the arrow in front of it, up to 60° either side of the hearth. A column says how near a guest is to seeing its trick, or which way to turn, and *Try that turn* makes that turn.
 - **Slide the weights,** from 0 to 10. The sentence under the winner names the change of one weight that would put the runner-up ahead, and *Try that weight* makes it.
+- **Turn on *Short list*** to put away the columns of the tricks that are far behind.
 - **Adjust a wedge** by choosing its numeral under the plan, and dragging a ◆ along the wall. It stops at the other edge, and waits there until you drag it back the way it came.
 - **Write your own tricks** with *Add a trick* or *Revise*. Ratings go from 1 to 5, and higher is always better, so a 5 for reset time is instant. A wedge of no width means that a trick is safe from every side.
 - **By the keyboard,** Left and Right turn you, or move a guest or a ◆ round you, by 5°, or by 1° with Shift. Up and Down take a guest farther or nearer. The arrows leave alone a piece that's being dragged. Escape cancels a drag, and Ctrl+Z undoes a change.
@@ -26,6 +31,13 @@ It's written in Stet, whose pages are experimental and have been tried mostly in
 - A safe trick's room to spare is the fewest degrees between any guest and either edge of its wedge. Of equally near guests, the earlier on the list is named. Under 10° is a close call, which is repeated under the winner if it's the winner's, and alters no standing. With no guests, or no wedge, nothing is said.
 - A trick that's ruled out or a close call is offered the smallest turn that leaves it 10° to spare, or failing that the smallest that leaves it safe with the most to spare. Of two equally small, it's the one to the right. A close call that no turn would better gets no offer, and a trick that's ruled out at every facing says "No turn would hide it."
 - The verdict repeats the turn of the ruled-out trick that's ahead of all others that a turn would hide, if it's ahead of the winner too, or there's no winner.
+
+## The short list
+
+- While the switch is on, a safe trick that's 10 points or more behind tonight's has its column put away, unless it's the runner-up. So tonight's trick, the runner-up and every ruled-out trick always have their columns. With no winner, nothing is put away.
+- The columns that are left keep the book's order, their numerals and their colors. If any are put away, one line under the columns names them, in the book's order. The list follows each change as it's made, even during a slide or a drag.
+- The plan, its numerals and the small totals show every trick. One that's put away keeps its place in the book, and its name.
+- The switch alters no trick, total, standing or advice. It's off whenever the page is opened, it isn't saved, it's no step of Undo, and nothing else turns it on or off.
 
 ## The rules, and what's proved
 
