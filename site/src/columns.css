@@ -5,6 +5,7 @@
 
 h2 { flex: 1 }
 .blank-page { padding: 3rem 0; text-align: center }
+.put-away { overflow-wrap: anywhere; text-align: center }
 
 .entries {
   display: grid;

@@ -7,9 +7,12 @@ import ./party
 import ./pivot { TryTurn }
 import ./placings { Placing }
 import ./scoring { Part }
+import ./shortlist
 import ./wording
 
 pub view Columns() {
+  var is_short = false
+  live put_away = shortlist.put_away(party.columns, @is_short)
   live is_full = party.entries.size >= evening.max_tricks
 
   <section class="book" aria-labelledby="book-title">
@@ -18,19 +21,34 @@ pub view Columns() {
       if @is_full {
         <span class="aside">"The book holds {evening.max_tricks}, and is full."</span>
       }
-      <button class="small primary" disabled={@is_full} on.click={editor.begin_new()}>
-        <Icon name={icons.plus}/>"Add a trick"
-      </button>
+      <div class="row">
+        <ShortListSwitch is_on={edit @is_short}/>
+        <button class="small primary" disabled={@is_full} on.click={editor.begin_new()}>
+          <Icon name={icons.plus}/>"Add a trick"
+        </button>
+      </div>
     </div>
     if party.entries.is_empty() {
       <p class="aside blank-page">"These pages are waiting for your first trick."</p>
     }
     <div class="entries" tabindex="-1">
       for position, placing in party.columns key placing.entry.trick.id {
+        if @put_away.has(position) { continue }
         <Column placing={placing} position={position}/>
       }
     </div>
+    if wording.put_away(party.entries, @put_away) is some(line) {
+      <p class="aside put-away">{line}</p>
+    }
   </section>
+}
+
+// Without autocomplete="off", a browser may put the switch back as it was before a reload.
+view ShortListSwitch(edit is_on: Bool) {
+  <label class="short-list">
+    <input type="checkbox" role="switch" autocomplete="off" checked={edit @is_on}/>
+    "Short list"
+  </label>
 }
 
 view Column(placing: Placing, position: Size) {

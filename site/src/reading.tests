@@ -5,5 +5,7 @@ pub fn totals(tab: BrowserTab) -> List<Text> { tab.texts(css(".entry .total")) }
 pub fn standings(tab: BrowserTab) -> List<Text> { tab.texts(css(".entry .standing")) }
 pub fn reasons(tab: BrowserTab) -> List<Text> { tab.texts(css(".entry .reason")) }
 pub fn ratings(tab: BrowserTab) -> List<Text> { tab.texts(css(".entry .rating")) }
+pub fn numerals(tab: BrowserTab) -> List<Text> { tab.texts(css(".entry .numeral")) }
+pub fn put_away_line(tab: BrowserTab) -> Text? { tab.texts(css(".put-away")).first() }
 pub fn winner(tab: BrowserTab) -> Text { tab.texts(css(".verdict .winner")).join("|") }
 pub fn stance(tab: BrowserTab) -> Text { tab.texts(css(".stance")).join("|") }

@@ -108,6 +108,12 @@ pub fn deficit(entry: Entry, winner: Entry) -> Text {
   if gap == 0 { "Level on points." } else { "{gap.with_noun("point", "points")} behind." }
 }
 
+// The line under the short list.
+pub fn put_away(entries: [Entry], positions: [Size]) -> Text? {
+  if positions.is_empty() { return none }
+  "Put away: {listed(positions.map(at => entries[at].trick.name))}."
+}
+
 pub fn advice(evening: Evening) -> Advice? {
   spec verdict = judging.decide(evening.entries())
   claim (result is none) == (verdict is :no_winner)
