@@ -4,6 +4,7 @@
 }
 
 h2 { flex: 1 }
+.controls { --gap: 1rem }
 .blank-page { padding: 3rem 0; text-align: center }
 .put-away { overflow-wrap: anywhere; text-align: center }
 
@@ -186,6 +187,11 @@ li {
 @media screen and (width < 66rem) {
   .entries { grid-auto-columns: max(14rem, 29%); scroll-snap-type: x proximity }
   .entry { scroll-snap-align: start }
+}
+
+@media (width < 34rem) {
+  .controls { width: 100%; justify-content: space-between }
+  .controls > * { align-content: center; min-height: 2.75rem }
 }
 
 @media print {

@@ -21,7 +21,7 @@ pub view Columns() {
       if @is_full {
         <span class="aside">"The book holds {evening.max_tricks}, and is full."</span>
       }
-      <div class="row">
+      <div class="row end controls">
         <ShortListSwitch is_on={edit @is_short}/>
         <button class="small primary" disabled={@is_full} on.click={editor.begin_new()}>
           <Icon name={icons.plus}/>"Add a trick"

@@ -1,5 +1,6 @@
 import test_tabs { BrowserTab, css, open_tab, role }
-import ./reading { numerals, put_away_line, reasons, standings, totals, winner }
+import ./reading { numerals, put_away_line, reasons, standings, totals }
+import ./staging { open_evening, small_party }
 
 with test_tabs
 
@@ -97,4 +98,69 @@ test "a trick that's put away keeps its name, and a reload turns the switch off"
   tab.click("Cancel")
   tab.reload()
   expect not tab.is_checked("Short list") and totals(tab) == ["72", "70", "65", "57", "55"]
+}
+
+test "with no winner, or no tricks, nothing is put away" {
+  tab = open_evening(small_party([0, 3], [100, 200]))
+  tab.click("Short list")
+  expect totals(tab) == ["72", "57"] and put_away_line(tab) is none
+  for name in ["The Miser’s Farewell", "The Wandering Olive"] {
+    tab.click("Revise {name}")
+    tab.click("Tear it out")
+  }
+
+  expect totals(tab).is_empty() and put_away_line(tab) is none and tab.is_checked("Short list")
+}
+
+test "the switch works by the keyboard, and leaves Undo and Redo to the last real change" {
+  tab = open_tab("/")
+  tab.type("Weight of Surprise", "9")
+  tab.press_in("Add a trick", "shift+tab")
+  tab.press("space")
+  expect put_away_line(tab) == olive_and_prophecy_away
+  tab.press("ctrl+z")
+  expect put_away_line(tab) == olive_away and tab.is_disabled("Undo")
+  tab.press("space")
+  tab.press("ctrl+shift+z")
+  expect totals(tab) == ["76", "74", "69", "62", "66"] and tab.is_focused("Short list")
+}
+
+test "the focus stays among the columns when its own is put away" {
+  tab = open_short_list()
+  tab.press_in("Revise The Sealed Prophecy", "enter")
+  tab.type("Rating for Surprise", "2")
+  tab.press_in("Save", "enter")
+  expect tab.is_focused(css(".entries"))
+}
+
+test "neither another tab, Escape nor restoring the example moves the switch" {
+  (first, second) = (open_short_list(), open_tab("/"))
+  second.type("Weight of Surprise", "9")
+  expect put_away_line(first) == olive_and_prophecy_away and put_away_line(second) is none
+  first.press("escape")
+  first.click("Restore the example")
+  first.click("Restore")
+  expect put_away_line(first) == olive_away and not second.is_checked("Short list")
+}
+
+test "on a phone, a finger can work the switch, and tricks that are put away still fill the book" {
+  set_time_limit(120s)
+  tab = open_short_list()
+  long_names = ["M", "W", "X"].map(letter => letter.repeat(40))
+  for name in long_names {
+    tab.click("Add a trick")
+    tab.type("Name", name)
+    tab.click("Save")
+  }
+
+  tab.resize(360, 800)
+  expect put_away_line(tab)
+    == "Put away: The Wandering Olive, {long_names[0]}, {long_names[1]} and {long_names[2]}."
+  expect tab.is_disabled("Add a trick") and not tab.overflows_horizontally(css("html"))
+
+  (switch, add) = (tab.bounding_box(css(".short-list")), tab.bounding_box("Add a trick"))
+  expect switch.height >= 44.0 and switch.width >= 44.0
+  expect switch.y == add.y and not switch.overlaps(add)
+  tab.tap(css(".short-list"))
+  expect totals(tab).size == 8 and put_away_line(tab) is none
 }
