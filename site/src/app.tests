@@ -124,10 +124,11 @@ test "no form lets in a name that reads as blank or as another, however it's spa
 
 type Actions = List<Action> where it.size <= 8
 
-test "the page agrees with a plain model, whatever he does" (actions: Actions) {
+test "the page agrees with a plain model, whatever he does" (starts_short: Bool, actions: Actions) {
   set_time_limit(120s)
   tab = open_tab("/")
   var plain = Model(example.party())
+  if starts_short { plain.act(tab, :flip_short_list) }
   for action in actions {
     plain.act(tab, action)
     plain.expect_shown(tab)

@@ -1,9 +1,10 @@
 // A plain model of the page, written from the brief. It calls none of the page's own rules.
 import test_tabs { BrowserTab, css }
 import ./evening { Evening }
-import ./reading { reasons, standings, totals, winner }
+import ./reading { numerals, put_away_line, reasons, standings, totals, winner }
 
 const criteria = ["Surprise", "Reliability", "Reset time", "Pocket space"]
+const book_numerals = ["I", "II", "III", "IV", "V", "VI", "VII", "VIII"]
 
 table Arrow | press: Str    | across: Int | upward: Int {
   left      | "left"        | -5          | 0
@@ -29,6 +30,7 @@ pub type Action =
   | send_home(guest: Pick)
   | take_advice
   | take_turn(trick: Pick)
+  | flip_short_list
   | reload
 
 data ModelTrick { name: Text, ratings: List<Int>, start: Int, width: Int }
@@ -40,6 +42,7 @@ pub type Model {
   guests: List<ModelGuest>,
   weights: List<Int>,
   facing: Int,
+  is_short: Bool = false,
 }
 
 pub fn Model.new(party: Evening) -> Model {
@@ -86,15 +89,15 @@ pub fn Model.act(edit self, tab: BrowserTab, action: Action) {
       expect tab.attribute("Wedge’s start", "aria-valuenow") == "{trick.start}"
       expect tab.attribute("Wedge’s end", "aria-valuenow") == "{(trick.start + trick.width) % 360}"
     }
-    :rate(pick, criterion, stars) => if not @tricks.is_empty() {
-      edit trick = @tricks[pick % @tricks.size]
+    :rate(pick, criterion, stars) => if @pick_column(pick) is some(at) {
+      edit trick = @tricks[at]
       tab.click("Revise {trick.name}")
       tab.type("Rating for {criteria[criterion % 4]}", "{stars + 1}")
       tab.click("Save")
       trick.ratings[criterion % 4] = stars + 1
     }
-    :tear_out(pick) => if not @tricks.is_empty() {
-      tab.click("Revise {@tricks.remove(pick % @tricks.size).name}")
+    :tear_out(pick) => if @pick_column(pick) is some(at) {
+      tab.click("Revise {@tricks.remove(at).name}")
       tab.click("Tear it out")
     }
     :send_home(pick) => if not @guests.is_empty() {
@@ -107,29 +110,48 @@ pub fn Model.act(edit self, tab: BrowserTab, action: Action) {
       @weights = weights
     }
     :take_turn(pick) => {
-      offered = @tricks.filter(trick => @offer(trick) is not none)
+      offered = @columns().filter(trick => @offer(trick) is not none)
       if offered.is_empty() { return }
       trick = offered[pick % offered.size]
       tab.click(css(".entry[aria-label='{trick.name}'] .try-turn"))
       @facing += @offer(trick)?.degrees else panic("it was offered")
     }
-    :reload => tab.reload()
+    :flip_short_list => {
+      tab.click("Short list")
+      @is_short = not @is_short
+    }
+    :reload => {
+      tab.reload()
+      @is_short = false
+    }
   }
 }
 
+// The place in the book of a trick that has a column.
+fn Model.pick_column(self, pick: Pick) -> Size? {
+  columns = @columns()
+  if columns.is_empty() { none } else { @tricks.find(columns[pick % columns.size]) }
+}
+
 pub fn Model.expect_shown(self, tab: BrowserTab) {
-  sums = @tricks.flat_map(trick => List.filled_by(4, at => {
+  columns = @columns()
+  expect tab.is_checked("Short list") == @is_short and put_away_line(tab) == @put_away_line()
+  expect numerals(tab)
+    == columns.filter_map(trick => @tricks.find(trick)).map(at => "No. {book_numerals[at]}")
+  expect tab.count(css(".tally .score")) == @tricks.size
+
+  sums = columns.flat_map(trick => List.filled_by(4, at => {
     "{trick.ratings[at]} × {@weights[at]} = {trick.ratings[at] * @weights[at]}"
   }))
 
   expect tab.texts(css(".working")) == sums
-  expect totals(tab) == @tricks.map(trick => "{trick.total(@weights)}")
+  expect totals(tab) == columns.map(trick => "{trick.total(@weights)}")
 
   expect tab.attribute("Your facing", "aria-valuenow") == "{@facing}"
 
   ranking = @ranking()
   expect winner(tab) == (ranking.first()?.name else "Nothing, as yet")
-  expect standings(tab) == @tricks.map(trick => mark(ranking.find(trick)))
+  expect standings(tab) == columns.map(trick => mark(ranking.find(trick)))
   expect tab.texts(css(".advice")).first() == @advice()
   expect tab.is_visible("Try that weight") == (@advised_weights() is not none)
   expect tab.texts(css(".leeway p")) == @leeway()
@@ -181,6 +203,26 @@ fn Model.ranking(self) -> List<ModelTrick> {
   @tricks
     .filter(trick => not @guests.any(guest => trick.shows_to(guest, @facing)))
     .sorted_by(trick => -trick.total(@weights))
+}
+
+// Goes down the safe tricks from third place. Those that are ruled out have to stay visible.
+fn Model.columns(self) -> List<ModelTrick> {
+  ranking = @ranking()
+  var kept = copy @tricks
+  for rank in 2..ranking.size {
+    if @is_short and ranking[rank].total(@weights) + 10 <= ranking[0].total(@weights) {
+      kept.retain(trick => trick != ranking[rank])
+    }
+  }
+
+  kept
+}
+
+fn Model.put_away_line(self) -> Text? {
+  columns = @columns()
+  var others = @tricks.filter(trick => not columns.has(trick)).map(trick => trick.name)
+  last = try others.pop()
+  if others.is_empty() { "Put away: {last}." } else { "Put away: {others.join(", ")} and {last}." }
 }
 
 // Tries each slide, the shortest first, and looks at where the runner-up is then placed.
@@ -253,7 +295,7 @@ fn ModelTurn.words(self) -> Text {
 pub fn Model.leeway(self) -> List<Text> {
   safe = @ranking()
   var said = List<Text>()
-  for trick in @tricks {
+  for trick in @columns() {
     nearest = @guests.sorted_by(guest => trick.room_from(guest, @facing)).first() else continue
     if safe.has(trick) and trick.width > 0 {
       room = trick.room_from(nearest, @facing)
