@@ -10,8 +10,10 @@ import ./scoring { Part }
 import ./shortlist
 import ./wording
 
+// This is no part of the evening, so it's neither saved nor undone.
+var is_short = false
+
 pub view Columns() {
-  var is_short = false
   live put_away = shortlist.put_away(party.columns, @is_short)
   live is_full = party.entries.size >= evening.max_tricks
 
@@ -22,7 +24,7 @@ pub view Columns() {
         <span class="aside">"The book holds {evening.max_tricks}, and is full."</span>
       }
       <div class="row end controls">
-        <ShortListSwitch is_on={edit @is_short}/>
+        <ShortListSwitch/>
         <button class="small primary" disabled={@is_full} on.click={editor.begin_new()}>
           <Icon name={icons.plus}/>"Add a trick"
         </button>
@@ -44,9 +46,11 @@ pub view Columns() {
 }
 
 // Without autocomplete="off", a browser may put the switch back as it was before a reload.
-view ShortListSwitch(edit is_on: Bool) {
+view ShortListSwitch() {
+  claim never uses Storage
+
   <label class="short-list">
-    <input type="checkbox" role="switch" autocomplete="off" checked={edit @is_on}/>
+    <input type="checkbox" role="switch" autocomplete="off" checked={edit @is_short}/>
     "Short list"
   </label>
 }

@@ -1,4 +1,6 @@
 // Which columns the short list puts away.
+import ./evening { Evening }
+import ./judging
 import ./placings { Placing }
 
 const far_behind = 10
@@ -6,6 +8,16 @@ const far_behind = 10
 // Their positions in the book. A ruled-out trick is never among them, since it has to stay visible
 // with its reason.
 pub fn put_away(columns: [Placing], is_on: Bool) -> List<Size> {
+  claim every position in result { position < columns.size }
+  claim every at in 1..result.size { result[at - 1] < result[at] }
+  claim every at, column in columns {
+    result.has(at)
+      == (is_on
+        and column.standing == :safe
+        and columns.first_where(other => other.standing == :winner) is some(winner)
+        and winner.entry.total - column.entry.total >= far_behind)
+  }
+
   if not is_on { return [] }
   winner = columns.first_where(column => column.standing == :winner) else return []
 
@@ -17,4 +29,47 @@ pub fn put_away(columns: [Placing], is_on: Bool) -> List<Size> {
   }
 
   positions
+}
+
+pub proof fn just_the_far_behind_are_put_away(evening: Evening, is_on: Bool, at: Size) {
+  require at < evening.tricks.size
+
+  spec entries = evening.entries()
+  claim put_away(placings.of(evening), is_on).has(at)
+    == (is_on
+      and judging.decide(entries) is :contested(winner, runner_up)
+      and at != runner_up
+      and not entries[at].is_ruled_out()
+      and entries[at].total + 10 <= entries[winner].total)
+
+  spec columns = placings.of(evening)
+  prove every other, column in columns { column.entry == entries[other] }
+  prove (columns[at].standing == :ruled_out) == entries[at].is_ruled_out()
+  prove if judging.decide(entries).winner() is some(winner) {
+    columns.first_where(column => column.standing == :winner) == columns[winner]
+  }
+}
+
+// He'd be misled if he lost sight of either of the two that he's choosing between, or of a trick
+// that a guest would see through, or if a safe trick that stayed were worse than one that went.
+pub proof fn nothing_that_he_needs_is_put_away(
+  evening: Evening,
+  is_on: Bool,
+  gone: Size,
+  kept: Size,
+) {
+  require put_away(placings.of(evening), is_on).has(gone)
+  require kept < evening.tricks.size and not put_away(placings.of(evening), is_on).has(kept)
+
+  spec columns = placings.of(evening)
+  claim columns[gone].standing.label != "Tonight’s trick"
+  claim columns[gone].standing.label != "Runner-up"
+  claim every guest in evening.guests {
+    not judging.can_see(guest, evening.tricks[gone], evening.facing)
+  }
+
+  claim columns[kept].standing == :ruled_out or judging.outranks(evening.entries(), kept, gone)
+
+  just_the_far_behind_are_put_away(evening, is_on, gone)
+  just_the_far_behind_are_put_away(evening, is_on, kept)
 }

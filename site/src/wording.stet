@@ -110,6 +110,11 @@ pub fn deficit(entry: Entry, winner: Entry) -> Text {
 
 // The line under the short list.
 pub fn put_away(entries: [Entry], positions: [Size]) -> Text? {
+  claim (result is none) == positions.is_empty()
+  claim if result is some(line) {
+    every at in positions { line.contains(entries[at].trick.name) }
+  }
+
   if positions.is_empty() { return none }
   "Put away: {listed(positions.map(at => entries[at].trick.name))}."
 }
