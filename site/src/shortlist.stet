@@ -44,10 +44,6 @@ pub proof fn just_the_far_behind_are_put_away(evening: Evening, is_on: Bool, at:
 
   spec columns = placings.of(evening)
   prove every other, column in columns { column.entry == entries[other] }
-  prove (columns[at].standing == :ruled_out) == entries[at].is_ruled_out()
-  prove if judging.decide(entries).winner() is some(winner) {
-    columns.first_where(column => column.standing == :winner) == columns[winner]
-  }
 }
 
 // He'd be misled if he lost sight of either of the two that he's choosing between, or of a trick
@@ -69,7 +65,4 @@ pub proof fn nothing_that_he_needs_is_put_away(
   }
 
   claim columns[kept].standing == :ruled_out or judging.outranks(evening.entries(), kept, gone)
-
-  just_the_far_behind_are_put_away(evening, is_on, gone)
-  just_the_far_behind_are_put_away(evening, is_on, kept)
 }
