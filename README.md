@@ -36,7 +36,7 @@ Should *Short list* put away a ruled-out trick that's 10 points or more behind? 
 
 - While the switch is on, a safe trick that's 10 points or more behind tonight's has its column put away, unless it's the runner-up. So tonight's trick, the runner-up and every ruled-out trick always have their columns. With no winner, nothing is put away.
 - The columns that are left keep the book's order, their numerals and their colors. If any are put away, one line under the columns names them, in the book's order. The list follows each change as it's made, even during a slide or a drag.
-- The plan, its numerals and the small totals show every trick. One that's put away keeps its place in the book, and its name.
+- The plan, its numerals and the small totals show every trick. One that's put away keeps its place in the book, and its name. To revise it or tear it out, turn the switch off.
 - The switch alters no trick, total, standing or advice. It's off whenever the page is opened, it isn't saved, it's no step of Undo, and nothing else turns it on or off.
 
 ## The rules, and what's proved
@@ -45,7 +45,7 @@ These are proved for every evening, of calls that return. The files are in site/
 
 | Rule | Where | Where the proof stops |
 |-|-|-|
-| Every trick has a column, in the book's order. It's marked "Ruled out", with a reason, exactly when a guest stands in its wedge as he now faces, however well it scores. The guests held against it are just those who do, and the reason names each. | angles, judging, placings, wording | The rest of the reason's wording is only tested. |
+| Every trick has a column, in the book's order, which the short list may then put away. It's marked "Ruled out", with a reason, exactly when a guest stands in its wedge as he now faces, however well it scores. The guests held against it are just those who do, and the reason names each. | angles, judging, placings, wording | The rest of the reason's wording is only tested. |
 | Each total is the sum of its four parts, and each part is a rating times its weight. | scoring, judging | The label beside each part is only tested. |
 | A slide, a drag, an arrow key on the plan, *Try that weight*, *Try that turn* and the guest list alter no rating. Their handlers, and any that's added later, can only save by one function, unless they call Undo, Redo or *Restore the example*. They only pass it steps that keep every rating. | app, party, evening | A trick's form, Undo, Redo and *Restore the example* may alter ratings. They're only tested, as are which keys mean Undo, and that one function's call to the browser's storage. The claims on handlers assume Stet's experimental model of a page. |
 | Each step does just what was asked, and leaves the other tricks, guests and weights, and his facing, as they were. So a turn alters no trick, rating, weight, total or guest's place. A step does nothing only if there's no room or no id left, its name is blank or taken, its spot is outdoors, or what it's about has gone. A trick is replaced or torn out only if it's still just as the step says he saw it. | evening | That a control asks for the right step is only tested. |
@@ -57,13 +57,15 @@ These are proved for every evening, of calls that return. The files are in site/
 | A turn is offered exactly when one would hide a ruled-out trick or better a close call. It leaves 10°, or failing that the most that any would. It's the smallest that does, and to the right on a tie. Once it's made, the trick is safe with just the room that was promised, and no smaller turn would have left as much. | turning, placings | The sentence, and that *Try that turn* makes that turn, are only tested. |
 | "No turn would hide it." is said exactly when the trick is ruled out at every facing allowed. | turning, placings, wording | That the limit is 60° is only tested. |
 | The verdict offers a turn exactly when one would hide a ruled-out trick that's ahead of any winner. It's the turn in the column of the best such trick, which is then tonight's, with the room that was promised. | placings | The sentence is only tested. |
+| A column is put away exactly when the switch is on, and its trick is safe, isn't the runner-up, and is 10 points or more behind tonight's. So it's never tonight's trick, the runner-up or one that a guest would see through, and every safe trick that stays is ahead of it. They're listed in the book's order. There's a line exactly when there are any, and it has each one's name. | shortlist, wording | That the page leaves out just those columns, and the rest of the line's wording, are only tested. |
+| Working the switch neither reads nor writes the browser's storage, where the tricks, guests and weights are kept. | columns | This assumes Stet's model of a page. That the totals, standings and advice on the page stay as they were, that it starts off and is no step of Undo, and that nothing else moves it, are only tested. |
 | A ◆ lands where it's sent, and the other edge stays put. If it meets that edge it stops, however long the drag, and the wedge never opens or closes by more than the pointer has turned. | angles | Turning the pointer's position into a bearing, and keeping hold of a drag between events, are only tested. |
 | The right mouse button takes hold of nothing. | dragging | This assumes Stet's model of a page too. |
 | No two tricks, and no two guests, share a name or an id. No name is blank, and every guest is indoors. | evening | Which names count as blank or alike, the tidying of a typed name, and where the walls are, are only tested. |
 
 **Checked at run time.** A saved evening is tested as it's read, against that last rule and the limits on its numbers. If it fails, the page says so and shows the example.
 
-**Only tested,** besides the last column: that the page shows these results, the drawing of the plan, turning by a drag or the keys, directions in words, where a newcomer is put, the forms, saving, Undo, calling off a drag, and use in two tabs, even when one has slept through the other's save. One test makes generated changes on the page, and compares its ratings, totals, standings, reasons, advice, room to spare and turns with a plain model's (model.tests).
+**Only tested,** besides the last column: that the page shows these results, the drawing of the plan, turning by a drag or the keys, directions in words, where a newcomer is put, the forms, saving, Undo, calling off a drag, and use in two tabs, even when one has slept through the other's save. One test makes generated changes on the page, and compares its ratings, totals, standings, reasons, advice, room to spare, turns and short list with a plain model's (model.tests).
 
 **Neither proved nor tested:** dragging by pen, and the look of each entry's raised capital, which a test can't measure.
 
@@ -91,7 +93,7 @@ These are proved for every evening, of calls that return. The files are in site/
 
 ## The code
 
-The rules are in angles, scoring, tricks, guests, judging, turning, evening and placings. The other files without vars or views are wording, geometry, names and example. The saved evening and its history are in party, and a drag in progress is in dragging. The rest are views, each with its style sheet beside it.
+The rules are in angles, scoring, tricks, guests, judging, turning, evening, placings and shortlist. The other files without vars or views are wording, geometry, names and example. The saved evening and its history are in party, and a drag in progress is in dragging. The rest are views, each with its style sheet beside it.
 
 It uses Stet's look, icons, dialogs, toasts, tooltips, shortcuts and extra/undo. It leaves three parts that might have fitted:
 
