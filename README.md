@@ -41,31 +41,42 @@ Should *Short list* put away a ruled-out trick that's 10 points or more behind? 
 
 ## The rules, and what's proved
 
-These are proved for every evening, of calls that return. The files are in site/src. No claim can say what a view draws, so each proof ends at the values that a view is given.
+An *evening* is your tricks, guests, weights and facing. The proofs are about the functions that judge an evening or change it, and hold for every evening. Four gaps apply throughout:
 
-| Rule | Where | Where the proof stops |
+- **What you see is only tested.** No proof says that the page hands those functions the right evening, draws their answers, or has each control ask for the right change.
+- **Wording is only tested,** except for the names and phrases that a rule mentions.
+- **The limits are only tested:** 60° of turn, 8 tricks, 20 guests, and weights from 0 to 10. The proofs take them from the code.
+- **A proof doesn't rule out "Something went wrong",** unless its rule says so.
+
+The files are in site/src. A rule marked † also assumes Stet's experimental model of a page.
+
+| Rule | Where | What else is only tested |
 |-|-|-|
-| Every trick has a column, in the book's order, which the short list may then put away. It's marked "Ruled out", with a reason, exactly when a guest stands in its wedge as he now faces, however well it scores. The guests held against it are just those who do, and the reason names each. | angles, judging, placings, wording | The rest of the reason's wording is only tested. |
-| Each total is the sum of its four parts, and each part is a rating times its weight. | scoring, judging | The label beside each part is only tested. |
-| A slide, a drag, an arrow key on the plan, *Try that weight*, *Try that turn* and the guest list alter no rating. Their handlers, and any that's added later, can only save by one function, unless they call Undo, Redo or *Restore the example*. They only pass it steps that keep every rating. | app, party, evening | A trick's form, Undo, Redo and *Restore the example* may alter ratings. They're only tested, as are which keys mean Undo, and that one function's call to the browser's storage. The claims on handlers assume Stet's experimental model of a page. |
-| Each step does just what was asked, and leaves the other tricks, guests and weights, and his facing, as they were. So a turn alters no trick, rating, weight, total or guest's place. A step does nothing only if there's no room or no id left, its name is blank or taken, its spot is outdoors, or what it's about has gone. A trick is replaced or torn out only if it's still just as the step says he saw it. | evening | That a control asks for the right step is only tested. |
-| A trick or a guest's name that he has written is either kept, or refused with a reason and nothing changed. Applying a step never panics, whatever evening was saved. | evening | That a form asks for that reason and shows it is only tested. |
-| No guest stands in the winner's wedge. If any trick is safe there's a winner, and no safe trick has a higher total. The runner-up is the next best safe one, and their columns are the ones so marked. | evening, judging, placings | The margins, the tally and the note on a fallen favorite are only tested. |
-| The change of weight that's offered puts the real runner-up ahead of the real winner, which then no longer wins. It's the smallest that makes the runner-up tonight's trick, or failing that the smallest that passes the winner. If there's a runner-up, none is offered only if no position of any one slider would place it above the winner. *Try that weight* sets no weight but one that was offered. | scoring, judging, wording, app | The choice among equally small changes is only tested. |
-| The sentence is about that change and that runner-up. The totals that it quotes are those of the columns once the change is made, and it names a third trick exactly when that's then tonight's trick. | wording | The words for the change, and the phrase that sets out the two totals, as "draws level" or "goes ahead", are only tested. |
-| A trick has room to spare exactly when it's safe, has a wedge, and there's a guest. That's the fewest degrees that any guest would have to walk to see it, and the guest is the earliest who's that near. It's a close call exactly when it's under 10°. | angles, turning, placings | The sentence, and repeating it under the winner, are only tested. |
-| A turn is offered exactly when one would hide a ruled-out trick or better a close call. It leaves 10°, or failing that the most that any would. It's the smallest that does, and to the right on a tie. Once it's made, the trick is safe with just the room that was promised, and no smaller turn would have left as much. | turning, placings | The sentence, and that *Try that turn* makes that turn, are only tested. |
-| "No turn would hide it." is said exactly when the trick is ruled out at every facing allowed. | turning, placings, wording | That the limit is 60° is only tested. |
-| The verdict offers a turn exactly when one would hide a ruled-out trick that's ahead of any winner. It's the turn in the column of the best such trick, which is then tonight's, with the room that was promised. | placings | The sentence is only tested. |
-| A column is put away exactly when the switch is on, and its trick is safe, isn't the runner-up, and is 10 points or more behind tonight's. So it's never tonight's trick, the runner-up or one that a guest would see through, and every safe trick that stays is ahead of it. They're listed in the book's order. There's a line exactly when there are any, and it has each one's name. | shortlist, wording | That the page leaves out just those columns, and the rest of the line's wording, are only tested. |
-| Working the switch neither reads nor writes the browser's storage, where the tricks, guests and weights are kept. | columns | This assumes Stet's model of a page. That the totals, standings and advice on the page stay as they were, that it starts off and is no step of Undo, and that nothing else moves it, are only tested. |
-| A ◆ lands where it's sent, and the other edge stays put. If it meets that edge it stops, however long the drag, and the wedge never opens or closes by more than the pointer has turned. | angles | Turning the pointer's position into a bearing, and keeping hold of a drag between events, are only tested. |
-| The right mouse button takes hold of nothing. | dragging | This assumes Stet's model of a page too. |
-| No two tricks, and no two guests, share a name or an id. No name is blank, and every guest is indoors. | evening | Which names count as blank or alike, the tidying of a typed name, and where the walls are, are only tested. |
+| Every trick has a column, in the book's order, unless the short list puts it away. It's marked "Ruled out" exactly when a guest stands in its wedge as you now face, however well it scores. Its reason names each of those guests. | angles, judging, placings, wording | |
+| Each total is the sum of its four parts, and each part is a rating times its weight. | scoring, judging | That each part has the right label. |
+| Changing a weight, a guest, a wedge or your facing alters no rating. | evening, party | |
+| † Every control but a trick's form, Undo, Redo and *Restore the example* saves through one function, and can only ask it for a change that keeps the ratings. | app, party | That this function saves that change and nothing else, and which controls and keys call Undo or Redo. |
+| Each change to a trick, a guest, a weight or your facing does just what was asked, and leaves the rest as it was. It never ends in "Something went wrong". | evening | Saving it. |
+| A change is refused only if the book or the room is full, the ids have run out, a name is blank or taken, a spot is outdoors, or its trick or guest has gone. Revising or tearing out is also refused if the trick has changed since you opened it. | evening | |
+| A trick that you write, or a name that you give a guest, is either kept, or refused with a reason and nothing changed. | evening | That the form shows the reason. |
+| If any trick is safe, there's a winner. No guest stands in its wedge, and no safe trick has a higher total. The runner-up is the next best safe trick, and the columns of those two are the ones so marked. | evening, judging, placings | The margins, the small totals, and the note on a ruled-out trick that scores higher. |
+| The advised change of weight is the smallest that makes the runner-up tonight's trick, or failing that the smallest that puts it ahead of the winner. If there's a runner-up, a change is advised whenever any one slider could put it ahead. | scoring, judging, wording | The choice among equally small changes. |
+| The advice names the runner-up. It names a third trick, with its total, exactly when the change would make that one tonight's. | wording | The other numbers in the sentence, which are the two weights and the totals of the runner-up and the winner. |
+| † *Try that weight* can only ask for a weight that the advice gave. | app | That it sets that weight. The advice can be out of date by then (see REVIEWS.md). |
+| A trick has room to spare exactly when it's safe, has a wedge, and there's a guest. That room is the fewest degrees that any guest would have to walk to see it, and the guest who's picked is the earliest who's that near. It's a close call exactly when it's under 10°. | angles, turning, placings | Repeating a close call under the winner. |
+| A turn is found exactly when one would hide a ruled-out trick or better a close call. It's the smallest that leaves at least 10°, or failing that the smallest that leaves the most, and is to the right on a tie. Once it's made, the trick is safe with just the room that was promised. | turning, placings | That the column offers it, with the right degrees and side, and that *Try that turn* makes it. |
+| "No turn would hide it." is said exactly when the trick is ruled out at every facing allowed. | turning, placings, wording | |
+| The verdict offers a turn exactly when one would hide a ruled-out trick that's ahead of the winner, or any ruled-out trick if there's no winner. It's the turn for the best such trick, which is then tonight's, with the room that was promised. | placings | |
+| A column is put away exactly when the switch is on, and its trick is safe, isn't the runner-up, and is 10 points or more behind tonight's. So tonight's trick, the runner-up and ruled-out tricks always stay, and every safe trick that stays is ahead of every one that goes. | shortlist | |
+| There's a "Put away" line exactly when a column is put away, and it has each one's name. | wording | That the names are in the book's order, and that there are no others. |
+| † The switch itself neither reads nor writes what's saved. | columns | That nothing else on the page changes the evening, or a total, standing or advice, when it's switched. Also that it starts off, is no step of Undo, and is moved by nothing else. |
+| A ◆ lands at the bearing that it's sent to, and the other edge stays put. If it meets that edge it stops, however long the drag. The wedge never opens or closes by more than the pointer has turned. | angles | Turning the pointer's position into a bearing, which can go wrong (see REVIEWS.md). |
+| † The right mouse button takes hold of nothing. | dragging | |
+| No two tricks, and no two guests, share a name or an id. No name is blank, and every guest is indoors. | evening | Which names count as blank or alike, the tidying of a typed name, and where the walls are. |
 
 **Checked at run time.** A saved evening is tested as it's read, against that last rule and the limits on its numbers. If it fails, the page says so and shows the example.
 
-**Only tested,** besides the last column: that the page shows these results, the drawing of the plan, turning by a drag or the keys, directions in words, where a newcomer is put, the forms, saving, Undo, calling off a drag, and use in two tabs, even when one has slept through the other's save. One test makes generated changes on the page, and compares its ratings, totals, standings, reasons, advice, room to spare, turns and short list with a plain model's (model.tests).
+**Only tested,** besides the gaps above: the drawing of the plan, turning by a drag or the keys, directions in words, where a newcomer is put, the forms, saving, Undo, calling off a drag, and use in two tabs, even when one has slept through the other's save. One test makes generated changes on the page, and compares its ratings, totals, standings, reasons, advice, room to spare, turns and short list with a plain model's (model.tests).
 
 **Neither proved nor tested:** dragging by pen, and the look of each entry's raised capital, which a test can't measure.
 
