@@ -10,10 +10,6 @@ It's written in Stet, whose pages are experimental and have been tried mostly in
     stet release        # writes the site to site/dist
     slow/plant-mistakes # plants mistakes that once got past the tests, and sees each caught
 
-## A question for the owner
-
-Should *Short list* put away a ruled-out trick that's 10 points or more behind? Its ticket makes no exception for one, but the brief says that a ruled-out trick "stays visible with the reason", and only its column gives that reason. The ticket doesn't mention that rule, and none of its cases meets it, so the column stays.
-
 ## Using it
 
 - **Place the guests** by dragging them about the plan. Try Uncle Ray behind the sofa. *Guest list* invites, renames and removes them.
