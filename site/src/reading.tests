@@ -9,3 +9,4 @@ pub fn numerals(tab: BrowserTab) -> List<Text> { tab.texts(css(".entry .numeral"
 pub fn put_away_line(tab: BrowserTab) -> Text? { tab.texts(css(".put-away")).first() }
 pub fn winner(tab: BrowserTab) -> Text { tab.texts(css(".verdict .winner")).join("|") }
 pub fn stance(tab: BrowserTab) -> Text { tab.texts(css(".stance")).join("|") }
+pub fn weights(tab: BrowserTab) -> List<Text> { tab.texts(css(".weight")) }

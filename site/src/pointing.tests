@@ -1,0 +1,67 @@
+// Points at places in the window, whatever lies there, for the page tests.
+import test_tabs { BrowserTab, css, open_blank_tab }
+import ./geometry { Point }
+
+const root = css("html")
+
+pub fn open_phone(width: Int, height: Int) -> BrowserTab {
+  tab = open_blank_tab()
+  tab.add_touch_screen()
+  tab.resize(width, height)
+  tab.visit("/")
+  tab
+}
+
+pub fn scrolled(tab: BrowserTab) -> F64 { -tab.bounding_box(root).y }
+
+pub fn scroll_to(tab: BrowserTab, top: F64) { tab.scroll_by(root, 0.0, top - scrolled(tab)) }
+
+pub fn middle_of(tab: BrowserTab, target: Str) -> Point {
+  box = tab.bounding_box(target)
+  Point { x: box.x + box.width / 2.0, y: box.y + box.height / 2.0 }
+}
+
+pub type Pointer = finger | mouse
+
+// A step can't go through what's behind a dialog, so it's measured from the one that's on top.
+fn on_top(tab: BrowserTab, at: Point) -> (Text, F64, F64) {
+  surface = match tab.count(css("dialog")) {
+    0 => root
+    1 => css("dialog")
+    else => css("dialog:not(.editor)")
+  }
+
+  box = tab.bounding_box(surface)
+  (surface, at.x - box.x, at.y - box.y)
+}
+
+pub fn Pointer.go_down(self, tab: BrowserTab, at: Point) {
+  (surface, x, y) = on_top(tab, at)
+  match self {
+    :finger => tab.finger_down(surface, x, y)
+    :mouse => {
+      tab.point_at(surface, x, y)
+      tab.pointer_down()
+    }
+  }
+}
+
+pub fn Pointer.move_to(self, tab: BrowserTab, to: Point) {
+  (surface, x, y) = on_top(tab, to)
+  match self {
+    :finger => tab.finger_move(surface, x, y)
+    :mouse => tab.point_at(surface, x, y)
+  }
+}
+
+pub fn Pointer.let_go(self, tab: BrowserTab) {
+  match self {
+    :finger => tab.finger_up()
+    :mouse => tab.pointer_up()
+  }
+}
+
+pub fn Pointer.press(self, tab: BrowserTab, at: Point) {
+  @go_down(tab, at)
+  @let_go(tab)
+}
