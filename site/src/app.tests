@@ -1,6 +1,7 @@
 import test_tabs { css, open_tab }
 import ./example
 import ./model { Action, Model }
+import ./pointing { click_and_pause }
 import ./reading { totals, winner }
 
 with test_tabs
@@ -8,8 +9,8 @@ with test_tabs
 test "Undo brings back a trick that was torn out, and Redo takes it away again" {
   tab = open_tab("/")
   expect tab.is_disabled("Undo") and tab.is_disabled("Redo")
-  tab.click("Revise The Restless Queen")
-  tab.click("Tear it out")
+  click_and_pause(tab, "Revise The Restless Queen")
+  click_and_pause(tab, "Tear it out")
   tab.press("ctrl+z")
   expect totals(tab) == ["72", "70", "65", "57", "63"]
   tab.click("Redo")
@@ -20,17 +21,17 @@ test "Undo brings back a trick that was torn out, and Redo takes it away again" 
 test "notices of tricks that were torn out don't cover the next form's Save" {
   tab = open_tab("/")
   for name in ["The Miser’s Farewell", "The Restless Queen"] {
-    tab.click("Revise {name}")
-    tab.click("Tear it out")
+    click_and_pause(tab, "Revise {name}")
+    click_and_pause(tab, "Tear it out")
     expect tab.is_visible("{name} was torn out of the book. Undo brings it back.")
   }
 
-  tab.click("Revise The Wedded Rings")
+  click_and_pause(tab, "Revise The Wedded Rings")
 
   // Measuring moves the test to Chromium, where a click fails if its button is covered.
   expect tab.bounding_box("Save").y < 800.0
   tab.type("Rating for Surprise", "1")
-  tab.click("Save")
+  click_and_pause(tab, "Save")
   expect totals(tab) == ["41", "57", "63"]
 }
 
@@ -104,7 +105,7 @@ test "no form lets in a name that reads as blank or as another, however it's spa
   set_time_limit(120s)
   gap = each("  ", "\u{a0}", " \u{3000}", "\u{200b} ", " \u{2060}")
   tab = open_tab("/")
-  tab.click("Guest list")
+  click_and_pause(tab, "Guest list")
   for field in [css("dialog li:last-child input"), "New guest’s name"] {
     for name in [gap, "Uncle{gap}Ray", "{gap}Grandma{gap}"] {
       tab.type(field, name)
@@ -114,10 +115,10 @@ test "no form lets in a name that reads as blank or as another, however it's spa
 
   tab.press("escape")
   expect tab.stored(:local, "evening") is none
-  tab.click("Add a trick")
+  click_and_pause(tab, "Add a trick")
   for name in [gap, "{gap}The Wedded{gap}Rings"] {
     tab.type("Name", name)
-    tab.click("Save")
+    click_and_pause(tab, "Save")
     expect tab.stored(:local, "evening") is none
   }
 }
@@ -144,11 +145,11 @@ test "a full book with long names fits a phone, a tablet and a laptop" {
   set_time_limit(120s)
   tab = open_tab("/")
   for letter in ["M", "W", "X"] {
-    tab.click("Add a trick")
+    click_and_pause(tab, "Add a trick")
     tab.type("Name", letter.repeat(40))
     tab.type("Rating for Surprise", "5")
     tab.type("Rating for Reliability", "5")
-    tab.click("Save")
+    click_and_pause(tab, "Save")
   }
 
   for width in [340, 800, 1080] {

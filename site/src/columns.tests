@@ -1,4 +1,5 @@
 import test_tabs { css, open_tab }
+import ./pointing { click_and_pause }
 import ./reading { ratings, reasons, standings, totals }
 import ./staging { full_house, open_evening }
 
@@ -63,9 +64,9 @@ test "no row of columns starts with a rule, however they wrap" {
   set_time_limit(120s)
   tab = open_tab("/")
   for name in ["Six", "Seven", "Eight"] {
-    tab.click("Add a trick")
+    click_and_pause(tab, "Add a trick")
     tab.type("Name", name)
-    tab.click("Save")
+    click_and_pause(tab, "Save")
     for (width, is_printing) in [(700, true), (1100, true), (1100, false), (1280, false)] {
       tab.resize(width, 800)
       tab.set_printing(is_printing)

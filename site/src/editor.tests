@@ -1,10 +1,11 @@
 import test_tabs { BrowserTab, css, open_tab, role }
+import ./pointing { click_and_pause }
 import ./reading { reasons, standings, totals, winner }
 
 with test_tabs
 
 fn begin_trick(tab: BrowserTab, name: Str) {
-  tab.click("Add a trick")
+  click_and_pause(tab, "Add a trick")
   tab.type("Name", name)
 }
 
@@ -16,7 +17,7 @@ test "a trick of his own is rated, judged and picked out on the plan" {
   tab.type("Rating for Surprise", "5")
   tab.type("Rating for Reliability", "4")
   tab.type("Rating for Reset time", "2")
-  tab.click("Save")
+  click_and_pause(tab, "Save")
   expect winner(tab) == "The Shy Thimble"
   expect tab.texts(css(".ink-5 .points")) == ["40", "20", "4", "9"] and totals(tab)[5] == "73"
   expect tab.texts(css(".ink-5 .effect")) == ["It hides."]
@@ -26,7 +27,7 @@ test "a trick of his own is rated, judged and picked out on the plan" {
 
 test "the form tries a wedge on the guests before it's saved" {
   tab = open_tab("/")
-  tab.click("Revise The Sealed Prophecy")
+  click_and_pause(tab, "Revise The Sealed Prophecy")
   expect tab.texts(css("figcaption")) == ["Nobody stands in this wedge tonight."]
   tab.type("Start of the wedge", "340")
   tab.type("Width of the wedge", "50")
@@ -34,7 +35,7 @@ test "the form tries a wedge on the guests before it's saved" {
   reason = "Aunt Bea and Cousin Theo would see the carbon paper."
   expect tab.texts(css("figcaption")) == [reason] and tab.count(css(".preview .seen")) == 2
   expect (tab.attribute(css(".preview .wash"), "d") else "").starts_with("M-153.9 -422.9")
-  tab.click("Save")
+  click_and_pause(tab, "Save")
   expect reasons(tab)[1] == reason and totals(tab).size == 5
 }
 
@@ -42,21 +43,21 @@ test "a blank or repeated name is refused, and the rest of the form is kept" {
   tab = open_tab("/")
   begin_trick(tab, " ")
   tab.type("The effect", "It hides.")
-  tab.click("Save")
+  click_and_pause(tab, "Save")
   expect tab.texts(role(:alert)) == ["A name is needed."] and tab.is_focused("Name")
   tab.type("Name", "the wedded rings")
-  tab.click("Save")
+  click_and_pause(tab, "Save")
   expect tab.texts(role(:alert)) == ["The name “The Wedded Rings” is taken."]
   expect tab.value("The effect") == "It hides."
 }
 
 test "a canceled revision leaves no trace" {
   tab = open_tab("/")
-  tab.click("Revise The Restless Queen")
+  click_and_pause(tab, "Revise The Restless Queen")
   tab.type("Rating for Pocket space", "1")
-  tab.click("Cancel")
+  click_and_pause(tab, "Cancel")
   expect totals(tab) == ["72", "70", "65", "57", "63"]
-  tab.click("Revise The Restless Queen")
+  click_and_pause(tab, "Revise The Restless Queen")
   expect tab.value("Rating for Pocket space") == "4"
 }
 
@@ -73,21 +74,21 @@ test "the verdict makes sense as the tricks are torn out, down to none" {
 }
 
 fn tear_out(tab: BrowserTab, name: Str) {
-  tab.click("Revise The {name}")
-  tab.click("Tear it out")
+  click_and_pause(tab, "Revise The {name}")
+  click_and_pause(tab, "Tear it out")
 }
 
 test "a full book takes no more, but can still be revised" {
   tab = open_tab("/")
   for name in ["Six", "Seven", "Eight"] {
     begin_trick(tab, name)
-    tab.click("Save")
+    click_and_pause(tab, "Save")
   }
 
   expect tab.is_disabled("Add a trick")
-  tab.click("Revise Eight")
+  click_and_pause(tab, "Revise Eight")
   tab.type("Rating for Pocket space", "1")
-  tab.click("Save")
+  click_and_pause(tab, "Save")
   expect totals(tab)[5..] == ["54", "54", "48"]
 }
 
@@ -96,20 +97,20 @@ test "a new trick isn't lost if another tab fills the book first" {
   begin_trick(first, "Nine")
   for name in ["Six", "Seven", "Eight"] {
     begin_trick(second, name)
-    second.click("Save")
+    click_and_pause(second, "Save")
   }
 
-  first.click("Save")
+  click_and_pause(first, "Save")
   expect first.texts(role(:alert)) == ["The book is full. Tear out another trick first."]
   expect first.value("Name") == "Nine"
 }
 
 test "a wedge of no width is safe from every side, and leaves the plan" {
   tab = open_tab("/")
-  tab.click("Revise The Wedded Rings")
+  click_and_pause(tab, "Revise The Wedded Rings")
   tab.type("Start of the wedge", "265")
   tab.type("Width of the wedge", "0")
-  tab.click("Save")
+  click_and_pause(tab, "Save")
   expect reasons(tab).is_empty() and tab.texts(css(".ink-2 .exposure")) == ["Safe from every side."]
   expect tab.texts(css(".plan .ring")) == ["I", "II", "IV", "V"]
   expect tab.count(css(".plan .wedge")) == 4 and tab.count(css(".handle")) == 0
@@ -117,9 +118,9 @@ test "a wedge of no width is safe from every side, and leaves the plan" {
 
 test "a space after the secret's full stop doesn't reach the reason" {
   tab = open_tab("/")
-  tab.click("Revise The Wedded Rings")
+  click_and_pause(tab, "Revise The Wedded Rings")
   tab.type("From there, they would see", "the gap. ")
-  tab.click("Save")
+  click_and_pause(tab, "Save")
   expect reasons(tab) == ["Little Ivy would see the gap."]
 }
 
@@ -135,7 +136,7 @@ test "Escape asks before it throws away a half-written entry" {
 
 test "Escape and a reload ask first, just when some part of the entry has been changed" {
   tab = open_tab("/")
-  tab.click(each("Add a trick", "Revise The Restless Queen"))
+  click_and_pause(tab, each("Add a trick", "Revise The Restless Queen"))
   control = each(
     "",
     "Name",

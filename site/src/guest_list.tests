@@ -1,4 +1,5 @@
 import test_tabs { BrowserTab, css, open_tab, role, wait }
+import ./pointing { click_and_pause }
 import ./reading { reasons }
 import ./staging { example_after, open_evening }
 
@@ -6,7 +7,7 @@ with test_tabs
 
 fn open_list() -> BrowserTab {
   tab = open_tab("/")
-  tab.click("Guest list")
+  click_and_pause(tab, "Guest list")
   tab
 }
 
@@ -22,7 +23,7 @@ test "a new guest appears on the plan once, however often Invite is pressed" {
   expect tab.texts(role(:alert)) == ["A name is needed."]
   invite(tab, "mr. okafor")
   expect tab.texts(role(:alert)) == ["The name “Mr. Okafor” is taken."]
-  tab.click("Done")
+  click_and_pause(tab, "Done")
   expect tab.texts(css(".guest"))[4..] == ["Little Ivy", "Mr. Okafor"]
 }
 
@@ -39,7 +40,7 @@ test "a new name reaches the reason, and a blank one doesn't" {
   tab.type("Name of Ivy", "")
   tab.press("enter")
   expect tab.texts(css("[data-kind=error]")) == ["A name is needed. ×"]
-  tab.click("Done")
+  click_and_pause(tab, "Done")
   expect tab.texts(css("[data-kind=error]")) == ["A name is needed. ×"]
   expect reasons(tab) == ["Ivy would see the gap in the key ring."]
 }
@@ -51,7 +52,7 @@ test "with everyone sent home, nothing is ruled out" {
   }
 
   expect tab.is_visible("Nobody is coming yet, so every trick is safe.")
-  tab.click("Done")
+  click_and_pause(tab, "Done")
   expect reasons(tab).is_empty() and tab.count(css(".guest")) == 0
 }
 
@@ -64,10 +65,10 @@ test "a full room takes no more" {
 test "Done keeps a name that was only typed, unless it's taken" {
   tab = open_list()
   tab.type("New guest’s name", "Grandma")
-  tab.click("Done")
+  click_and_pause(tab, "Done")
   expect tab.texts(role(:alert)) == ["The name “Grandma” is taken."]
   tab.type("Name of Grandma", "Nan")
-  tab.click("Done")
+  click_and_pause(tab, "Done")
   expect tab.count(role(:dialog)) == 0
   expect tab.texts(css(".guest"))
     == ["Uncle Ray", "Nan", "Aunt Bea", "Cousin Theo", "Little Ivy", "Grandma"]
@@ -77,7 +78,7 @@ test "a guest's own name can be respelled, and is trimmed" {
   tab = open_list()
   tab.type("Name of Little Ivy", " little ivy ")
   tab.press("enter")
-  tab.click("Done")
+  click_and_pause(tab, "Done")
   expect tab.attribute(css(".guest.witness"), "aria-label") == "little ivy"
 }
 
@@ -92,10 +93,10 @@ test "Done doesn't drop a guest for whom there's no room" {
   tab = open_list()
   for number in 6..=20 { invite(tab, "{number}") }
   tab.type("New guest’s name", "Zed")
-  tab.click("Done")
+  click_and_pause(tab, "Done")
   expect tab.texts(role(:alert)) == ["There’s no room. Send someone home first."]
   tab.click("Send Grandma home")
-  tab.click("Done")
+  click_and_pause(tab, "Done")
   expect tab.texts(css(".guest")).last() == "Zed"
 }
 
@@ -104,7 +105,7 @@ test "a name that was typed is still there when the list is opened again" {
   tab.type("New guest’s name", "Zed")
   tab.press("escape")
   expect tab.count(css(".guest")) == 5
-  tab.click("Guest list")
+  click_and_pause(tab, "Guest list")
   expect tab.value("New guest’s name") == "Zed"
 }
 
@@ -142,7 +143,7 @@ test "a name can't be invisible, or differ from another only by a space that isn
 
 test "the list goes by the way he faces, and a newcomer is put in front of him" {
   tab = open_evening(example_after([:face(-30)]))
-  tab.click("Guest list")
+  click_and_pause(tab, "Guest list")
   outlooks = tab.texts(css(".outlook"))
   expect outlooks[0] == "Stands 85° right, 1.9 m away, and sees through The Miser’s Farewell."
   expect outlooks[4] == "Stands 65° left, 1.8 m away, and suspects nothing."

@@ -1,6 +1,7 @@
 // A plain model of the page, written from the brief. It calls none of the page's own rules.
 import test_tabs { BrowserTab, css }
 import ./evening { Evening }
+import ./pointing { click_and_pause }
 import ./reading { numerals, put_away_line, reasons, standings, totals, winner }
 
 const criteria = ["Surprise", "Reliability", "Reset time", "Pocket space"]
@@ -91,19 +92,19 @@ pub fn Model.act(edit self, tab: BrowserTab, action: Action) {
     }
     :rate(pick, criterion, stars) => if @pick_column(pick) is some(at) {
       edit trick = @tricks[at]
-      tab.click("Revise {trick.name}")
+      click_and_pause(tab, "Revise {trick.name}")
       tab.type("Rating for {criteria[criterion % 4]}", "{stars + 1}")
-      tab.click("Save")
+      click_and_pause(tab, "Save")
       trick.ratings[criterion % 4] = stars + 1
     }
     :tear_out(pick) => if @pick_column(pick) is some(at) {
-      tab.click("Revise {@tricks.remove(at).name}")
-      tab.click("Tear it out")
+      click_and_pause(tab, "Revise {@tricks.remove(at).name}")
+      click_and_pause(tab, "Tear it out")
     }
     :send_home(pick) => if not @guests.is_empty() {
-      tab.click("Guest list")
+      click_and_pause(tab, "Guest list")
       tab.click("Send {@guests.remove(pick % @guests.size).name} home")
-      tab.click("Done")
+      click_and_pause(tab, "Done")
     }
     :take_advice => if @advised_weights() is some(weights) {
       tab.click("Try that weight")

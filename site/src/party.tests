@@ -1,4 +1,5 @@
 import test_tabs { BrowserTab, css, open_blank_tab, open_tab, role }
+import ./pointing { click_and_pause }
 import ./reading { reasons, totals, winner }
 import ./staging { example_after, open_evening }
 
@@ -9,9 +10,9 @@ test "tricks, weights, guests and wedges all outlast a reload" {
   tab.type("Weight of Surprise", "10")
   for _ in 0..3 { tab.press_in("Uncle Ray", "right") }
   tab.press_in("Wedge’s start", "left")
-  tab.click("Add a trick")
+  click_and_pause(tab, "Add a trick")
   tab.type("Name", "The Shy Thimble")
-  tab.click("Save")
+  click_and_pause(tab, "Save")
   tab.reload()
   expect totals(tab) == ["80", "78", "73", "67", "69", "60"]
   expect reasons(tab)[0] == "Uncle Ray would see the coin clipped behind your fingers."
@@ -55,7 +56,7 @@ test "a save with no ids left refuses a new trick and a new guest, and says why"
   add_trick(tab, "One")
   expect tab.texts(role(:alert)) == [reason]
   tab.click("Cancel")
-  tab.click("Guest list")
+  click_and_pause(tab, "Guest list")
   tab.type("New guest’s name", "Nan")
   tab.click("Invite")
   expect tab.texts(role(:alert)) == [reason] and tab.stored(:local, "evening") == spent
@@ -102,48 +103,48 @@ test "the page still works when nothing can be saved" {
 
 test "saving a revision puts back a trick that another tab tore out meanwhile" {
   (first, second) = (open_tab("/"), open_tab("/"))
-  first.click("Revise The Restless Queen")
+  click_and_pause(first, "Revise The Restless Queen")
   first.type("Rating for Surprise", "5")
-  second.click("Revise The Restless Queen")
-  second.click("Tear it out")
+  click_and_pause(second, "Revise The Restless Queen")
+  click_and_pause(second, "Tear it out")
   second.type("Weight of Pocket space", "4")
-  first.click("Save")
+  click_and_pause(first, "Save")
   expect totals(first) == ["77", "66", "58", "67", "82"] and totals(second) == totals(first)
 }
 
 test "a form that was left open doesn't write over what another tab has revised" {
   (first, second) = (open_tab("/"), open_tab("/"))
-  first.click("Revise The Restless Queen")
+  click_and_pause(first, "Revise The Restless Queen")
   first.type("Rating for Pocket space", "5")
   notice = "This entry was changed in another tab, so Save adds yours as a new one."
   expect not first.is_visible(notice) and first.is_visible("Tear it out")
-  second.click("Revise The Restless Queen")
+  click_and_pause(second, "Revise The Restless Queen")
   second.type("Rating for Surprise", "1")
-  second.click("Save")
+  click_and_pause(second, "Save")
   expect first.is_visible(notice) and not first.is_visible("Tear it out")
-  first.click("Save")
+  click_and_pause(first, "Save")
   expect totals(second) == ["72", "46", "65", "57", "63"]
 
   // His own version isn't lost either.
   first.type("Name", "The Queen Again")
-  first.click("Save")
+  click_and_pause(first, "Save")
   expect totals(second) == ["72", "46", "65", "57", "63", "73"]
 }
 
 test "a form that was left open doesn't write over a new trick that has been given its id" {
   (first, second) = (open_tab("/"), open_tab("/"))
   add_trick(second, "One")
-  first.click("Revise One")
+  click_and_pause(first, "Revise One")
   second.click("Undo")
   add_trick(second, "Two")
-  first.click("Save")
+  click_and_pause(first, "Save")
   expect second.texts(css(".entry h3"))[5..] == ["Two", "One"]
 }
 
 fn add_trick(tab: BrowserTab, name: Str) {
-  tab.click("Add a trick")
+  click_and_pause(tab, "Add a trick")
   tab.type("Name", name)
-  tab.click("Save")
+  click_and_pause(tab, "Save")
 }
 
 // A tab that the browser has frozen doesn't hear what another saves meanwhile.
@@ -193,7 +194,7 @@ test "a form isn't dropped because of a change that its tab slept through" {
   add_trick(tab, "One")
   (opener, button) =
     each(("Add a trick", "Save"), ("Revise One", "Save"), ("Revise One", "Tear it out"))
-  tab.click(opener)
+  click_and_pause(tab, opener)
   tab.type("Name", "Two")
   tab.type("The effect", "It hides.")
   save_unheard(tab, `"One"`, `"Two"`)

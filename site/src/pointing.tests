@@ -1,8 +1,15 @@
 // Points at places in the window, whatever lies there, for the page tests.
-import test_tabs { BrowserTab, css, open_blank_tab }
+import test_tabs { BrowserTab, css, open_blank_tab, wait }
 import ./geometry { Point }
 
 const root = css("html")
+
+// For a button that opens or closes a dialog. A press that came at once might be half of a double
+// tap, and only Chromium could tell.
+pub fn click_and_pause(tab: BrowserTab, target: Str) {
+  tab.click(target)
+  wait(600ms)
+}
 
 pub fn open_phone(width: Int, height: Int) -> BrowserTab {
   tab = open_blank_tab()

@@ -1,4 +1,5 @@
 import test_tabs { BrowserTab, css, open_tab }
+import ./pointing { click_and_pause }
 import ./reading { ratings, reasons, standings, totals, winner }
 import ./staging { example_after, open_evening, uncle_behind_sofa }
 
@@ -127,9 +128,9 @@ test "a drag that's called off isn't saved along with a change that was made dur
 test "a drag keeps a rating that another tab revised while it was under way" {
   (first, second) = (open_tab("/"), open_tab("/"))
   carry_uncle(first, 270.0, 0.0)
-  second.click("Revise The Sealed Prophecy")
+  click_and_pause(second, "Revise The Sealed Prophecy")
   second.type("Rating for Surprise", "5")
-  second.click("Save")
+  click_and_pause(second, "Save")
   first.pointer_up()
   expect totals(first) == ["72", "70", "65", "57", "79"] and totals(second) == totals(first)
   expect standings(second)[0] == "Ruled out"
@@ -225,9 +226,9 @@ test "a mouse that moves meanwhile doesn't call off a finger's drag" {
 }
 
 fn rename_ivy(tab: BrowserTab, name: Str) {
-  tab.click("Guest list")
+  click_and_pause(tab, "Guest list")
   tab.type("Name of Little Ivy", name)
-  tab.click("Done")
+  click_and_pause(tab, "Done")
 }
 
 test "a long name by the left wall isn't cut off on a phone" {
@@ -289,7 +290,7 @@ test "the wedges turn with him, and the guests stay put, though their directions
   expect (tab.attribute(css(".wedge.ink-0 .wash"), "d") else "").starts_with(outline)
   expect (tab.attribute(css(".ring.ink-0 path"), "d") else "").starts_with("M39 14.2 ")
 
-  tab.click("Revise The Miser’s Farewell")
+  click_and_pause(tab, "Revise The Miser’s Farewell")
   expect (tab.attribute(css(".preview .wash"), "d") else "").starts_with(outline)
   expect tab.attribute(css(".preview .nose"), "transform") == "rotate(35)"
   expect tab.value("Start of the wedge") == "75" and tab.count(css(".preview .seen")) == 0

@@ -1,5 +1,6 @@
 import test_tabs { BrowserTab, css, open_tab, role }
 import ./angles { Wedge }
+import ./pointing { click_and_pause }
 import ./reading { numerals, put_away_line, reasons, standings, totals }
 import ./staging { example_after, open_evening, small_party, uncle_behind_sofa }
 import ./tricks { Trick }
@@ -88,9 +89,9 @@ test "the plan stays under the pointer when a drag puts away a whole row of colu
 
 test "the runner-up stays however far behind it is, and level tricks all stay" {
   tab = open_tab("/")
-  tab.click("Guest list")
+  click_and_pause(tab, "Guest list")
   tab.click("Send Little Ivy home")
-  tab.click("Done")
+  click_and_pause(tab, "Done")
   tab.click("Short list")
   set_weights(tab, [10, 0, 0, 0])
   expect numerals(tab) == ["No. I", "No. IV"] and totals(tab) == ["40", "50"]
@@ -112,14 +113,14 @@ test "a ruled-out trick stays with its reason, however far behind it is" {
 
 test "a trick that's put away keeps its name, and a reload turns the switch off" {
   tab = open_short_list()
-  tab.click("Revise The Sealed Prophecy")
+  click_and_pause(tab, "Revise The Sealed Prophecy")
   tab.type("Rating for Surprise", "2")
-  tab.click("Save")
+  click_and_pause(tab, "Save")
   expect totals(tab) == ["72", "70", "65"] and put_away_line(tab) == olive_and_prophecy_away
 
-  tab.click("Add a trick")
+  click_and_pause(tab, "Add a trick")
   tab.type("Name", "The Sealed Prophecy")
-  tab.click("Save")
+  click_and_pause(tab, "Save")
   expect tab.texts(role(:alert)) == ["The name “The Sealed Prophecy” is taken."]
   tab.click("Cancel")
   tab.reload()
@@ -131,8 +132,8 @@ test "with no winner, or no tricks, nothing is put away" {
   tab.click("Short list")
   expect totals(tab) == ["72", "57"] and put_away_line(tab) is none
   for name in ["The Miser’s Farewell", "The Wandering Olive"] {
-    tab.click("Revise {name}")
-    tab.click("Tear it out")
+    click_and_pause(tab, "Revise {name}")
+    click_and_pause(tab, "Tear it out")
   }
 
   expect totals(tab).is_empty() and put_away_line(tab) is none and tab.is_checked("Short list")
@@ -174,9 +175,9 @@ test "on a phone, a finger can work the switch, and tricks that are put away sti
   tab = open_short_list()
   long_names = ["M", "W", "X"].map(letter => letter.repeat(40))
   for name in long_names {
-    tab.click("Add a trick")
+    click_and_pause(tab, "Add a trick")
     tab.type("Name", name)
-    tab.click("Save")
+    click_and_pause(tab, "Save")
   }
 
   tab.resize(360, 800)

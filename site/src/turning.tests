@@ -1,4 +1,5 @@
 import test_tabs { BrowserTab, css, open_tab, role }
+import ./pointing { click_and_pause }
 import ./reading { reasons, stance, standings, winner }
 import ./staging { miser, open_evening, prophecy, small_party }
 
@@ -80,9 +81,9 @@ test "if no turn leaves 10°, the one that leaves the most is offered, and then 
 }
 
 fn set_prophecy_width(tab: BrowserTab, width: Int) {
-  tab.click("Revise The Sealed Prophecy")
+  click_and_pause(tab, "Revise The Sealed Prophecy")
   tab.type("Width of the wedge", "{width}")
-  tab.click("Save")
+  click_and_pause(tab, "Save")
 }
 
 test "he turns right if either way would do, and not at all for a full circle or no wedge" {

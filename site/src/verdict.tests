@@ -1,6 +1,7 @@
 import test_tabs { BrowserTab, css, open_tab }
 import ./angles { Wedge }
 import ./evening { Evening }
+import ./pointing { click_and_pause }
 import ./reading { stance, standings, totals, winner }
 import ./scoring { Criterion, Rating, Ratings, Weights }
 import ./staging { example_after, open_evening, prophecy, small_party, uncle_behind_sofa }
@@ -42,9 +43,9 @@ test "a higher total that's ruled out is explained" {
 
 test "the third trick that the sentence names is never one that's ruled out" {
   tab = open_tab("/")
-  tab.click("Revise The Wedded Rings")
+  click_and_pause(tab, "Revise The Wedded Rings")
   tab.type("Rating for Reliability", "5")
-  tab.click("Save")
+  click_and_pause(tab, "Save")
   for criterion in Criterion.all { tab.type("Weight of {criterion.label}", "0") }
   expect tab.has_text(css(".advice"), "though The Sealed Prophecy then has 5.")
 }
@@ -59,10 +60,10 @@ test "a ruled-out trick that's only level with the winner isn't said to score hi
 
 test "a slide that only wins a tie is still offered" {
   tab = open_tab("/")
-  tab.click("Revise The Restless Queen")
+  click_and_pause(tab, "Revise The Restless Queen")
   tab.type("Rating for Reset time", "5")
   tab.type("Rating for Pocket space", "5")
-  tab.click("Save")
+  click_and_pause(tab, "Save")
   expect totals(tab)[..2] == ["72", "77"]
   expect tab.texts(css(".advice")) == [
     "Lower Reliability from 5 to 0, and The Miser’s Farewell draws level at 57, "
