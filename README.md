@@ -35,6 +35,10 @@ It's written in Stet, whose pages are experimental and have been tried mostly in
 - The plan, its numerals and the small totals show every trick. One that's put away keeps its place in the book, and its name. To revise it or tear it out, turn the switch off.
 - The switch alters no trick, total, standing or advice. It's off whenever the page is opened, it isn't saved, it's no step of Undo, and nothing else turns it on or off.
 
+## Pressing, swiping and dragging
+
+- After a press that opens or closes a trick's form or the guest list, another that begins within half a second and 30 pixels of it does nothing, however long it lasts. Both are measured from where and when the first was let go. Every other press works as usual, and so does the keyboard.
+
 ## The rules, and what's proved
 
 An *evening* is your tricks, guests, weights and facing. The proofs are about the functions that judge an evening or change it, and hold for every evening. Four gaps apply throughout:

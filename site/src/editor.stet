@@ -8,6 +8,7 @@ import ./engravings { Engraving }
 import ./evening { Step }
 import ./names
 import ./party
+import ./presses { DoubleTapGuard }
 import ./scoring { Criterion, Rating, Ratings }
 import ./studying
 import ./tricks { Figure, Trick }
@@ -59,6 +60,7 @@ view TrickDialog(original: Trick) {
   }
 
   <dialog.AlertDialog class="editor" aria-labelledby="editor-title" on.close={dismiss()}>
+    <DoubleTapGuard/>
     <TrickForm original={original} draft={edit @draft}/>
   </dialog.AlertDialog>
 }

@@ -8,6 +8,7 @@ import ./guests { Guest }
 import ./judging
 import ./names
 import ./party
+import ./presses { DoubleTapGuard }
 import ./wording
 
 // A longer name wouldn't fit under its owner on the plan.
@@ -35,6 +36,7 @@ pub view GuestList(on.close) {
   }
 
   <dialog.Sheet side={:right} aria-labelledby="guests-title" on.close={on.close()}>
+    <DoubleTapGuard/>
     <div class="stack">
       <h2 id="guests-title" class="caps ruled">"The guests"</h2>
       <Invitation name={edit @newcomer} problem={@problem} on.invite={invite()}/>
