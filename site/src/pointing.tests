@@ -72,3 +72,15 @@ pub fn Pointer.press(self, tab: BrowserTab, at: Point) {
   @go_down(tab, at)
   @let_go(tab)
 }
+
+pub fn Pointer.drag(self, tab: BrowserTab, from: Point, to: Point) {
+  @go_down(tab, from)
+  @move_to(tab, to)
+  @let_go(tab)
+}
+
+// A place on a slider's track, from 0.0 at its least value to 1.0 at its greatest.
+pub fn on_track(tab: BrowserTab, slider: Str, share: F64) -> Point {
+  box = tab.bounding_box(slider)
+  Point { x: box.x + 8.0 + (box.width - 16.0) * share, y: box.y + box.height / 2.0 }
+}
