@@ -10,6 +10,7 @@ import ./names
 import ./party
 import ./presses { DoubleTapGuard }
 import ./scoring { Criterion, Rating, Ratings }
+import ./slider { Slider }
 import ./studying
 import ./tricks { Figure, Trick }
 import ./wedge_fields { WedgeFields }
@@ -166,13 +167,13 @@ view RatingField(criterion: Criterion, edit rating: Rating) {
 
   <label>
     <span>{criterion.label}<span class="aside">" {@reading}"</span></span>
-    <input
-      type="range"
+    <Slider
       aria-label="Rating for {criterion.label}"
       aria-valuetext={@reading}
       min="1"
       max={scoring.max_rating}
-      value={edit @rating}
+      current={@rating}
+      on.slide={@rating = value}
     />
   </label>
 }

@@ -12,7 +12,7 @@ label {
   font-weight: 400;
 }
 
-input, .aside { grid-column: 1 / -1 }
+.slider, .aside { grid-column: 1 / -1 }
 .name, .weight { grid-column: auto; font-size: 1.1rem }
 
 @media (width < 34rem) {

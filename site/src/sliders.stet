@@ -1,6 +1,7 @@
 // The weights, by which he says what matters on this occasion.
 import ./party
 import ./scoring { Criterion, Reweighting }
+import ./slider { Slider }
 import ./tally { Tally }
 
 table question(criterion: Criterion) -> Str {
@@ -18,14 +19,14 @@ pub view Sliders() {
       <label>
         <span class="name"><i class="swatch shade-{criterion.name}"></i>{criterion.label}</span>
         <b class="weight">"× {weight}"</b>
-        <input
-          type="range"
+        <Slider
+          class="slider"
           aria-label="Weight of {criterion.label}"
           min="0"
           max={scoring.max_weight}
-          value={weight}
-          on.input={party.slide(Reweighting { criterion, weight: value })}
-          on.change={party.end_slide()}
+          current={weight}
+          on.slide={party.slide(Reweighting { criterion, weight: value })}
+          on.settle={party.end_slide()}
         />
         <span class="aside">{question(criterion)}</span>
       </label>

@@ -3,6 +3,7 @@ import ./geometry
 import ./judging
 import ./party
 import ./scenery { Plan }
+import ./slider { Slider }
 import ./tricks { Trick }
 import ./wedges { CastWedge }
 import ./wording
@@ -26,12 +27,12 @@ pub view WedgeFields(edit trick: Trick, position: Size) {
       <span>
         "The wedge starts"<span class="aside">" {wording.direction(@trick.wedge.start)}"</span>
       </span>
-      <input
-        type="range"
+      <Slider
         aria-label="Start of the wedge"
         min="0"
         max="359"
-        value={edit @trick.wedge.start}
+        current={@trick.wedge.start}
+        on.slide={@trick.wedge.start = value}
       />
     </label>
     <label>
@@ -42,12 +43,12 @@ pub view WedgeFields(edit trick: Trick, position: Size) {
           if @trick.wedge.width == 0 { ", so it is safe from every side" }
         </span>
       </span>
-      <input
-        type="range"
+      <Slider
         aria-label="Width of the wedge"
         min="0"
         max="360"
-        value={edit @trick.wedge.width}
+        current={@trick.wedge.width}
+        on.slide={@trick.wedge.width = value}
       />
     </label>
     <label>
