@@ -1,6 +1,6 @@
 // Points at places in the window, whatever lies there, for the page tests.
 import test_tabs { BrowserTab, css, open_blank_tab, wait }
-import ./geometry { Point }
+import ./geometry { Point, sheet }
 
 const root = css("html")
 
@@ -83,4 +83,11 @@ pub fn Pointer.drag(self, tab: BrowserTab, from: Point, to: Point) {
 pub fn on_track(tab: BrowserTab, slider: Str, share: F64) -> Point {
   box = tab.bounding_box(slider)
   Point { x: box.x + 8.0 + (box.width - 16.0) * share, y: box.y + box.height / 2.0 }
+}
+
+// Where a point of the plan is in the window just now.
+pub fn on_plan(tab: BrowserTab, point: Point) -> Point {
+  box = tab.bounding_box(css(".plan"))
+  scale = box.width / sheet.width()
+  Point { x: box.x + (point.x + sheet.aside) * scale, y: box.y + (point.y + sheet.ahead) * scale }
 }
