@@ -24,7 +24,21 @@ pub fn grab(piece: Piece, origin: Point, event: PointerEvent) {
   claim if event.button != 0 { identical(@grip, old @grip) }
 
   if event.button != 0 or (@grip is some(held) and held.pointer != event.id) { return }
+  if event.touch and not is_on_a_piece(event) { return }
   @grip = Grip { pointer: event.id, piece, origin }
+}
+
+// A browser also hands a piece the touches that land near it, which may be meant to scroll.
+fn is_on_a_piece(event: PointerEvent) -> Bool {
+  touched = document.element_from_point(event.client_x, event.client_y) else return false
+  touched.closest("[role=slider]") is not none
+}
+
+// No finger scrolls while a piece is in hand. A touch-action on the pieces would stop those near
+// misses from scrolling too.
+task keep_swipes_for_the_piece {
+  window.on_touchmove(event => if @grip is not none { event.prevent_default() }, passive: false)
+  await until false
 }
 
 // The press reaches the plan just after the piece, and only there is it measured against the plan.

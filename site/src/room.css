@@ -5,7 +5,7 @@
   gap: 0.25rem;
 }
 
-.plan { width: 100%; overflow: visible; user-select: none; touch-action: none }
+.plan { width: 100%; overflow: visible; user-select: none; touch-action: pan-x pan-y }
 .stance { font-weight: 600; text-align: center }
 .tools { --gap: 0.5rem; align-items: start; padding-inline: 2% }
 .caption { text-align: center; text-wrap: balance }
