@@ -56,14 +56,20 @@ class Tab:
         self.target = self.call("Target.createTarget", url="about:blank")
         self.session = self.call("Target.attachToTarget", flatten=True, **self.target)
         self.call("Storage.clearDataForOrigin", origin=self.address, storageTypes="local_storage")
-        self.call("Emulation.setDeviceMetricsOverride",
-                  width=width, height=height, deviceScaleFactor=1, mobile=is_phone)
+        self.resize(width, height, is_phone)
         self.call("Emulation.setTouchEmulationEnabled", enabled=is_phone)
         self.call("Page.enable")
+        self.load()
+
+    def load(self):
         self.call("Page.navigate", url=self.address)
         self.read_until(lambda message: message.get("method") == "Page.loadEventFired")
         while not self.read(".plan", "tagName"):
             pass
+
+    def resize(self, width, height, is_phone=False):
+        self.call("Emulation.setDeviceMetricsOverride",
+                  width=width, height=height, deviceScaleFactor=1, mobile=is_phone)
 
     def read(self, selector, member):
         matches = f"[...document.querySelectorAll({json.dumps(selector)})]"
@@ -76,6 +82,15 @@ class Tab:
     def middle(self, selector):
         box = self.box(selector)
         return box["x"] + box["width"] / 2, box["y"] + box["height"] / 2
+
+    def mouse(self, kind, x, y):
+        """The kind is "Pressed", "Moved" or "Released"."""
+        self.call("Input.dispatchMouseEvent", type=f"mouse{kind}", x=x, y=y, button="left",
+                  buttons=int(kind != "Released"), clickCount=int(kind != "Moved"))
+
+    def press(self, key, shift=False):
+        for kind in ["keyDown", "keyUp"]:
+            self.call("Input.dispatchKeyEvent", type=kind, key=key, modifiers=8 * shift)
 
 
 class QuietHandler(http.server.SimpleHTTPRequestHandler):
