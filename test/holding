@@ -62,8 +62,35 @@ def a_slider_stays_while_eight_columns_fall_to_two(tab, size):
            ["The Miser’s Farewell", "Runner-up", "40"], size)
 
 
+def whatever_is_held_stays_still(tab, size, is_short, scroll):
+    """Each drag changes the height of the verdict or the columns."""
+    tab.open(*size)
+    fill_the_book(tab)
+    if is_short:
+        flip_short_list(tab)
+    slider = named("Weight of Pocket space")
+    drags = [(slider, lambda: ends_of(tab, slider)),
+             (".plan", lambda: (on_plan(tab, 55, 190), on_plan(tab, 170, 90))),
+             (".plan", lambda: (tab.middle(named("Wedge’s start")), on_plan(tab, -60, 200))),
+             (".plan", lambda: (tab.middle(".knob"), on_plan(tab, -60, 200)))]
+    for held, route in drags:
+        tab.ask(f"scrollTo(0, {scroll})")
+        tab.ask(f"scrollBy(0, {min(0, route()[0][1] - 20)})")  # As far as leaves it in reach.
+        start, end = route()
+        saved = saved_evening(tab)
+        drag(tab, held, start, end, (size, is_short, scroll), steps=4)
+        tab.mouse("Released", *end)
+        expect(saved_evening(tab) != saved, True, f"a change by {held} in {size}")
+        if held != slider:
+            tab.read(".history button:first-child", "click()")
+
+
 with open_tab() as tab:
     for size in [(2560, 1300), (1080, 1400)]:
         little_ivy_lands_where_she_is_taken(tab, size)
     for size in [(1080, 1800), (1280, 1400)]:
         a_slider_stays_while_eight_columns_fall_to_two(tab, size)
+    for size in [(800, 1500), (1080, 1400), (1280, 1700), (2560, 2000)]:
+        for is_short in [False, True]:
+            for scroll in [0, 9000]:
+                whatever_is_held_stays_still(tab, size, is_short, scroll)
