@@ -40,6 +40,7 @@ It's written in Stet, whose pages are experimental and have been tried mostly in
 - After a press that opens or closes a trick's form or the guest list, another that begins within half a second and 30 pixels of it does nothing, however long it lasts. Both are measured from where and when the first was let go. Every other press works as usual, and so does the keyboard.
 - A swipe that scrolls leaves every slider, Undo and Redo as they were. A finger on a track sets its slider when it lifts, or once it has gone more than 16 pixels along. Until then only the thumb moves. If it goes that far up or down first, the thumb goes back.
 - A swipe that begins on the plan but on no piece scrolls the page, and changes nothing. One that begins on a guest or their name, a ◆, your figure or its arrow drags that piece, and doesn't scroll.
+- While a piece or a weight is held, the plan or that slider stays still on the screen, and nothing scrolls the page. The columns and the verdict still follow each change. The page settles to its new length once it's let go.
 
 ## The rules, and what's proved
 

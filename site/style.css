@@ -91,10 +91,6 @@ h1, h2, h3, p, figure { margin: 0 }
 /* Notices of earlier changes would cover the buttons of a trick's form. */
 body:has(.editor) .notices { display: none }
 
-/* A page that grew shorter in mid-drag, as columns were put away, would scroll the plan from under
-   the pointer. */
-body:has(.may-shrink) { padding-bottom: 100dvh }
-
 input[type="range"] {
   width: 100%;
   margin: 0;

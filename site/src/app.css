@@ -8,6 +8,14 @@ main {
   padding: 1rem clamp(0.9rem, 2.5vw, 2.5rem) 3rem;
 }
 
+/* Whatever is cut off is below the window, and the browser isn't to scroll after what moves. */
+.steady {
+  align-content: start;
+  height: var(--held-height);
+  overflow-y: clip;
+  overflow-anchor: none;
+}
+
 header {
   display: grid;
   grid-template-columns: 1fr auto 1fr;

@@ -10,6 +10,7 @@ import ./editor { Editor }
 import ./party
 import ./room { Room }
 import ./sliders { Sliders }
+import ./steadying
 import ./verdict { Verdict }
 import ./wording
 
@@ -68,14 +69,19 @@ view Page() {
     if @listener.press(key, commands) is some(shortcut) { run(shortcut) }
   }
 
-  <main class="light" on.keydown={hear(event)}>
+  <main
+    class="light"
+    class.steady={steadying.page_height is not none}
+    style.--held-height="{steadying.page_height else 0.0}px"
+    on.keydown={hear(event)}
+  >
     <Masthead/>
     if party.is_unreadable {
       <p class="alert warning" role="alert">
         "What was saved here couldn’t be read, so this is the example party."
       </p>
     }
-    <div class="desk">
+    <div class="desk" style.margin-top="{steadying.slack}px">
       <Sliders/>
       <Room/>
       <Verdict/>

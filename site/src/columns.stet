@@ -1,6 +1,5 @@
 // The candidates, side by side like the entries of a conjuring manual.
 import icons { Icon }
-import ./dragging
 import ./editor
 import ./engravings { Engraving }
 import ./evening
@@ -16,10 +15,9 @@ var is_short = false
 
 pub view Columns() {
   live put_away = shortlist.put_away(party.columns, @is_short)
-  live may_shrink = @is_short and dragging.in_hand is not none
   live is_full = party.entries.size >= evening.max_tricks
 
-  <section class="book" class.may-shrink={@may_shrink} aria-labelledby="book-title">
+  <section class="book" aria-labelledby="book-title">
     <div class="row">
       <h2 id="book-title" class="caps ruled">"The candidates"</h2>
       if @is_full {

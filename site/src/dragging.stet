@@ -4,6 +4,7 @@ import ./angles { Edge, EdgeDrag }
 import ./geometry { Point, sheet }
 import ./guests { Guest }
 import ./party
+import ./steadying
 import ./tricks { Trick }
 
 pub type Piece = magician | guest(id: Int) | edge(trick_id: Int, drag: EdgeDrag)
@@ -43,7 +44,10 @@ task keep_swipes_for_the_piece {
 
 // The press reaches the plan just after the piece, and only there is it measured against the plan.
 pub fn press(event: PointerEvent) {
-  if edit @grip is some(held) and held.pointer == event.id { held.pressed_at = point_under(event) }
+  if edit @grip is some(held) and held.pointer == event.id {
+    held.pressed_at = point_under(event)
+    steadying.keep_still(".plan", event.id)
+  }
 }
 
 pub fn follow(event: PointerEvent) {

@@ -8,14 +8,16 @@ const tap_distance = 16.0
 // Until a finger shows what it means, the value under it is only drawn.
 type Touch = undecided(from: Point, under: Int?) | scrolling
 
-// on.settle is sent when a slide ends or is interrupted.
-pub view Slider(current: Int, on.slide: Int, on.settle, ...input) {
+// on.grab is sent with the pointer's id before a slide's first change, and on.settle when the slide
+// ends or is interrupted.
+pub view Slider(current: Int, on.grab: Int, on.slide: Int, on.settle, ...input) {
   var touch: Touch? = none
   live shown = if @touch is some(:undecided(_, some(under))) { under } else { current }
 
   fn press(event: PointerEvent) {
     from = Point { x: event.client_x, y: event.client_y }
     @touch = if event.touch or event.pen { :undecided(from, none) } else { none }
+    if @touch is none and event.button == 0 { on.grab(event.id) }
   }
 
   fn hear(value: Int) {
@@ -30,7 +32,12 @@ pub view Slider(current: Int, on.slide: Int, on.settle, ...input) {
     some(:undecided(from, _)) = @touch else return
     (along, across) = ((event.client_x - from.x).abs(), (event.client_y - from.y).abs())
     if max(along, across) <= tap_distance { return }
-    if along > across { accept() } else { @touch = :scrolling }
+    if along > across {
+      on.grab(event.id)
+      accept()
+    } else {
+      @touch = :scrolling
+    }
   }
 
   fn accept() {

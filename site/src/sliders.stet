@@ -2,6 +2,7 @@
 import ./party
 import ./scoring { Criterion, Reweighting }
 import ./slider { Slider }
+import ./steadying
 import ./tally { Tally }
 
 table question(criterion: Criterion) -> Str {
@@ -20,11 +21,13 @@ pub view Sliders() {
         <span class="name"><i class="swatch shade-{criterion.name}"></i>{criterion.label}</span>
         <b class="weight">"× {weight}"</b>
         <Slider
+          id="weight-{criterion.name}"
           class="slider"
           aria-label="Weight of {criterion.label}"
           min="0"
           max={scoring.max_weight}
           current={weight}
+          on.grab={steadying.keep_still("#weight-{criterion.name}", value)}
           on.slide={party.slide(Reweighting { criterion, weight: value })}
           on.settle={party.end_slide()}
         />
