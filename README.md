@@ -41,6 +41,7 @@ It's written in Stet, whose pages are experimental and have been tried mostly in
 - A swipe that scrolls leaves every slider, Undo and Redo as they were. A finger on a track sets its slider when it lifts, or once it has gone more than 16 pixels along. Until then only the thumb moves. If it goes that far up or down first, the thumb goes back.
 - A swipe that begins on the plan but on no piece scrolls the page, and changes nothing. One that begins on a guest or their name, a ◆, your figure or its arrow drags that piece, and doesn't scroll.
 - While a piece or a weight is held, the plan or that slider stays still on the screen, and nothing scrolls the page. The columns and the verdict still follow each change. The page settles to its new length once it's let go.
+- A piece ends where the pointer took it, and a press that ends where it began leaves it where it was. The one exception is a ◆ that's taken right round you, which has met the other edge and stopped there.
 
 ## The rules, and what's proved
 
@@ -91,7 +92,7 @@ The files are in site/src. A rule marked † also assumes Stet's experimental mo
 - Of equally small changes of weight, the advice gives the one on the earlier slider, and lowers it if either way would do.
 - If the advised change would make a third trick tonight's, the sentence names it.
 - A guest's name slides in from a side wall, and goes above them by the back wall, so that it shows whole unless it's wider than the room. The name of a guest who's pointed at, focused or dragged shows on top of the others.
-- Held by your figure, you face the way that it's pulled, once that's more than a tremor. Held by the arrow, you follow it. Either way you turn the short way round, so a pointer that strays behind you leaves you at the same limit.
+- Held by your figure, you face the way that it's pulled, once that's more than a tremor, and face as you did if it's brought back. Held by the arrow, you follow it. Either way you turn the short way round, so a pointer that strays behind you leaves you at the same limit.
 - *Try that turn* does nothing while a piece is being dragged, since that drag may be called off. Nor do the keys turn you while a ◆ is. If the tab slept through another's save, the button only brings the offer up to date.
 - A mouse that moves with no button down, or presses afresh, calls off its drag as Escape does. That leaves the evening and Undo as they were.
 - The book holds 8 tricks and the room 20 guests. Each needs a name of its own, whatever its case or the width of its spaces, though a trick may have a guest's. Names that only look alike, as with letters from two alphabets, count as different.

@@ -30,7 +30,7 @@ pub view Pivot(facing: Facing) {
     <circle
       class="reach"
       r="28"
-      on.pointerdown={dragging.grab(:magician, Point { x: 0.0, y: 0.0 }, event)}
+      on.pointerdown={dragging.grab(:magician, dragging.his_middle, event)}
     />
     <g
       class="arrow"

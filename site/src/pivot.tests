@@ -45,6 +45,18 @@ test "a press with a tremor in it doesn't swing him round" {
   expect stance(tab) == "Facing the hearth" and tab.is_focused("Your facing")
 }
 
+test "pulled by his figure and brought back to within a tremor, he faces as he did" {
+  tab = open_tab("/")
+  tab.press_in("Your facing", "left")
+  tab.point_at(plan, 0.0, 0.0)
+  tab.pointer_down()
+  tab.point_at(plan, 200.0, -200.0)
+  expect stance(tab) == "Facing 45° right of the hearth"
+  tab.point_at(plan, 4.0, -2.0)
+  tab.pointer_up()
+  expect stance(tab) == "Facing 5° left of the hearth"
+}
+
 test "a drag stops at the limit, even if it strays behind him, and Escape takes it back" {
   tab = open_tab("/")
   for _ in 0..4 { tab.press_in("Your facing", "left") }
