@@ -7,6 +7,7 @@ It's written in Stet, whose pages are experimental and have been tried mostly in
     stet run --watch    # serves the page, and needs Node 22.15 or later
     stet prove          # proves the claims
     stet test           # runs the tests, some of them in Chromium
+    stet test --scripts # also runs those in test/, which need Python 3
     stet release        # writes the site to site/dist
     slow/plant-mistakes # plants mistakes that once got past the tests, and sees each caught
 
@@ -74,15 +75,15 @@ The files are in site/src. A rule marked † also assumes Stet's experimental mo
 | A column is put away exactly when the switch is on, and its trick is safe, isn't the runner-up, and is 10 points or more behind tonight's. So tonight's trick, the runner-up and ruled-out tricks always stay, and every safe trick that stays is ahead of every one that goes. | shortlist | |
 | There's a "Put away" line exactly when a column is put away, and it has each one's name. | wording | That the names are in the book's order, and that there are no others. |
 | † The switch itself neither reads nor writes what's saved. | columns | That nothing else on the page changes the evening, or a total, standing or advice, when it's switched. Also that it starts off, is no step of Undo, and is moved by nothing else. |
-| A ◆ lands at the bearing that it's sent to, and the other edge stays put. If it meets that edge it stops, however long the drag. The wedge never opens or closes by more than the pointer has turned. | angles | Turning the pointer's position into a bearing, which can go wrong (see REVIEWS.md). |
+| A ◆ lands at the bearing that it's sent to, and the other edge stays put. If it meets that edge it stops, however long the drag. The wedge never opens or closes by more than the pointer has turned. | angles | Turning the pointer's position into a bearing. |
 | † The right mouse button takes hold of nothing. | dragging | |
 | No two tricks, and no two guests, share a name or an id. No name is blank, and every guest is indoors. | evening | Which names count as blank or alike, the tidying of a typed name, and where the walls are. |
 
 **Checked at run time.** A saved evening is tested as it's read, against that last rule and the limits on its numbers. If it fails, the page says so and shows the example.
 
-**Only tested,** besides the gaps above: the drawing of the plan, turning by a drag or the keys, directions in words, where a newcomer is put, the forms, saving, Undo, calling off a drag, and use in two tabs, even when one has slept through the other's save. One test makes generated changes on the page, and compares its ratings, totals, standings, reasons, advice, room to spare, turns and short list with a plain model's (model.tests).
+**Only tested,** besides the gaps above: the drawing of the plan, turning by a drag or the keys, directions in words, where a newcomer is put, the forms, saving, Undo, calling off a drag, all of *Pressing, swiping and dragging*, and use in two tabs, even when one has slept through the other's save. One test makes generated changes on the page, and compares its ratings, totals, standings, reasons, advice, room to spare, turns and short list with a plain model's (model.tests). The scripts in test/ drive the built page for what needs a real clock, or scrollbars that take up room.
 
-**Neither proved nor tested:** dragging by pen, and the look of each entry's raised capital, which a test can't measure.
+**Neither proved nor tested:** a pen, a real touch screen (the tests inject their touches into Chromium), and the look of each entry's raised capital, which a test can't measure.
 
 ## Where the brief was silent
 
@@ -108,10 +109,10 @@ The files are in site/src. A rule marked † also assumes Stet's experimental mo
 
 ## The code
 
-The rules are in angles, scoring, tricks, guests, judging, turning, evening, placings and shortlist. The other files without vars or views are wording, geometry, names and example. The saved evening and its history are in party, and a drag in progress is in dragging. The rest are views, each with its style sheet beside it.
+The rules are in angles, scoring, tricks, guests, judging, turning, evening, placings and shortlist. The other files without vars or views are wording, geometry, names and example. The saved evening and its history are in party, and a drag in progress is in dragging. Double taps are caught in presses, and what's held is kept still in steadying. Every slider is the one in slider. The rest are views, with their style sheets beside them.
 
 It uses Stet's look, icons, dialogs, toasts, tooltips, shortcuts and extra/undo. It leaves three parts that might have fitted:
 
 - extra/data_table draws a record as a row, and the brief has the tricks side by side as illustrated entries.
 - extra/sortable isn't needed, since the entries keep their order and their numerals while their totals change.
-- extra/zoomable would compete with the guests for each drag, and the whole plan fits on a phone.
+- extra/zoomable would compete with the guests for each drag, and the whole plan fits on a phone that's held upright.
