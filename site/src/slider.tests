@@ -118,3 +118,13 @@ test "a swipe leaves Undo as it was, even after a slide that was interrupted" {
   swipe_up(tab, on_track(tab, surprise, 0.9))
   expect tab.value(surprise) == "3" and tab.is_enabled("Undo") == could_undo
 }
+
+test "a second finger that brushes a track in mid-scroll leaves the slider" {
+  tab = open_phone(390, 800)
+  tab.finger_down(css(".caption"), 100.0, 10.0)
+  tab.finger_move(css(".caption"), 100.0, -100.0)
+  tab.finger_down(surprise, 20.0, 12.0, finger: 2)
+  tab.finger_up(finger: 2)
+  tab.finger_up()
+  expect scrolled(tab) > 0.0 and tab.value(surprise) == "8" and tab.is_disabled("Undo")
+}
