@@ -53,6 +53,8 @@ pub view Slider(current: Int, on.grab: Int, on.slide: Int, on.settle, ...input) 
     on.pointermove={follow(event)}
     on.pointerup={accept()}
     on.pointercancel={if @touch is none { on.settle() } else { @touch = :scrolling }}
+    // A finger that lands while another is scrolling comes with no pointerdown.
+    on.touchstart={if @touch is none { @touch = :scrolling }}
     on.touchend={@touch = none}
     on.touchcancel={@touch = none}
     ...
