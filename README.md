@@ -40,6 +40,7 @@ It's written in Stet, whose pages are experimental and have been tried mostly in
 
 - After a press that opens or closes a trick's form or the guest list, another that begins within half a second and 30 pixels of it does nothing, however long it lasts. Both are measured from where and when the first was let go. Every other press works as usual, and so does the keyboard.
 - A swipe that scrolls leaves every slider, Undo and Redo as they were. A finger on a track sets its slider when it lifts, or once it has gone more than 16 pixels along. Until then only the thumb moves. If it goes that far up or down first, the thumb goes back.
+- A slide that the system interrupts keeps its value, as its own step of Undo.
 - A swipe that begins on the plan but on no piece scrolls the page, and changes nothing. One that begins on a guest or their name, a ◆, your figure or its arrow drags that piece, and doesn't scroll.
 - While a piece or a weight is held, the plan or that slider stays still on the screen, and nothing scrolls the page. The columns and the verdict still follow each change. The page settles to its new length once it's let go.
 - A piece ends where the pointer took it, and a press that ends where it began leaves it where it was. The one exception is a ◆ that's taken right round you, which has met the other edge and stopped there.
@@ -67,7 +68,7 @@ The files are in site/src. A rule marked † also assumes Stet's experimental mo
 | If any trick is safe, there's a winner. No guest stands in its wedge, and no safe trick has a higher total. The runner-up is the next best safe trick, and the columns of those two are the ones so marked. | evening, judging, placings | The margins, the small totals, and the note on a ruled-out trick that scores higher. |
 | The advised change of weight is the smallest that makes the runner-up tonight's trick, or failing that the smallest that puts it ahead of the winner. If there's a runner-up, a change is advised whenever any one slider could put it ahead. | scoring, judging, wording | The choice among equally small changes. |
 | The advice names the runner-up. It names a third trick, with its total, exactly when the change would make that one tonight's. | wording | The other numbers in the sentence, which are the two weights and the totals of the runner-up and the winner. |
-| † *Try that weight* can only ask for a weight that the advice gave. | app | That it sets that weight. The advice can be out of date by then (see REVIEWS.md). |
+| † *Try that weight* can only ask for a weight that the advice gave. | app | That it sets that weight. The advice can be out of date by then. |
 | A trick has room to spare exactly when it's safe, has a wedge, and there's a guest. That room is the fewest degrees that any guest would have to walk to see it, and the guest who's picked is the earliest who's that near. It's a close call exactly when it's under 10°. | angles, turning, placings | Repeating a close call under the winner. |
 | A turn is found exactly when one would hide a ruled-out trick or better a close call. It's the smallest that leaves at least 10°, or failing that the smallest that leaves the most, and is to the right on a tie. Once it's made, the trick is safe with just the room that was promised. | turning, placings | That the column offers it, with the right degrees and side, and that *Try that turn* makes it. |
 | "No turn would hide it." is said exactly when the trick is ruled out at every facing allowed. | turning, placings, wording | |
@@ -106,6 +107,16 @@ The files are in site/src. A rule marked † also assumes Stet's experimental mo
 - Escape abandons the renaming of a guest, and a reload drops a guest's name that was only typed.
 - A change that ends where it began is no step to undo.
 - Undo's history is forgotten at a reload, or when another tab changes the evening.
+
+## Known limits
+
+- Escape doesn't call off a slide, and Ctrl+Z does nothing in the guest list.
+- A pinch on the plan doesn't zoom, and drags a guest that it lands on.
+- A torn-out trick is lost if another tab saves, though the notice still promises Undo.
+- *Try that weight*, pressed by the keyboard in mid-drag, applies the advice for a drag that may be called off.
+- In a crowd, a name that lies over another piece takes the press.
+- At a width of 3° or less, or 360°, a press on the start's ◆ takes the end's.
+- The page doesn't say that a damaged save is kept.
 
 ## The code
 
