@@ -152,3 +152,18 @@ test "the list goes by the way he faces, and a newcomer is put in front of him" 
   invite(tab, "Nan")
   expect tab.texts(css(".outlook")) == ["Stands dead ahead, 1.5 m away, and suspects nothing."]
 }
+
+test "Escape abandons a renaming, and a reload drops a name that was only typed" {
+  tab = open_list()
+  tab.resize(1280, 900)
+  tab.type("Name of Grandma", "Nan")
+  tab.press("escape")
+  expect tab.count(role(:dialog)) == 0
+  expect tab.texts(css(".guest"))[1] == "Grandma" and tab.is_disabled("Undo")
+
+  click_and_pause(tab, "Guest list")
+  tab.type("New guest’s name", "Zed")
+  tab.reload()
+  click_and_pause(tab, "Guest list")
+  expect tab.count(css(".guest")) == 5 and tab.value("New guest’s name") == ""
+}

@@ -201,3 +201,17 @@ test "a form isn't dropped because of a change that its tab slept through" {
   tab.click(button)
   expect tab.count(role(:alert)) == 1 and tab.value("The effect") == "It hides."
 }
+
+test "a trick with a guest's name outlasts a reload, while Undo and Redo don't" {
+  tab = open_tab("/")
+  tab.resize(1280, 900)
+  add_trick(tab, "Grandma")
+  expect tab.texts(css(".entry.ink-5 :is(h3, .spare, .total)"))
+    == ["Grandma", "Little Ivy is 40° from seeing it.", "54"]
+  tab.click("Try that weight")
+  tab.click("Undo")
+  expect tab.is_enabled("Undo") and tab.is_enabled("Redo")
+  tab.reload()
+  expect tab.is_disabled("Undo") and tab.is_disabled("Redo")
+  expect totals(tab) == ["72", "70", "65", "57", "63", "54"]
+}

@@ -98,3 +98,15 @@ test "the keys don't turn a ◆ out of the hand that holds it" {
   tab.press_in("Your facing", "left")
   expect stance(tab) == "Facing the hearth"
 }
+
+test "taken out and back to his middle, his arrow leaves him turned, and his figure doesn't" {
+  (held_at, facing, can_undo) =
+    each((-66.0, "Facing 40° right of the hearth", true), (0.0, "Facing the hearth", false))
+  tab = open_tab("/")
+  tab.resize(1280, 900)
+  tab.point_at(plan, 0.0, held_at)
+  tab.pointer_down()
+  for (x, y) in [(128.6, -153.2), (64.3, -76.6), (0.0, 0.0)] { tab.point_at(plan, x, y) }
+  tab.pointer_up()
+  expect stance(tab) == facing and tab.is_enabled("Undo") == can_undo
+}

@@ -1,7 +1,7 @@
 import test_tabs { BrowserTab, css }
 import ./geometry { Point }
 import ./pointing { Pointer, click_and_pause, on_track, open_phone, scroll_to, scrolled }
-import ./reading { totals, winner }
+import ./reading { totals, weights, winner }
 
 with test_tabs
 
@@ -127,4 +127,29 @@ test "a second finger that brushes a track in mid-scroll leaves the slider" {
   tab.finger_up(finger: 2)
   tab.finger_up()
   expect scrolled(tab) > 0.0 and tab.value(surprise) == "8" and tab.is_disabled("Undo")
+}
+
+test "a slide that's interrupted keeps its value, as its own step to undo" {
+  tab = open_phone(390, 800)
+  Pointer.finger.go_down(tab, on_track(tab, surprise, 0.8))
+  Pointer.finger.move_to(tab, on_track(tab, surprise, 0.3))
+  tab.cancel_touch()
+  expect tab.value(surprise) == "3" and the_miser_wins_with(tab, "52") and tab.is_enabled("Undo")
+
+  reliability = "Weight of Reliability"
+  Pointer.finger.drag(tab, on_track(tab, reliability, 0.5), on_track(tab, reliability, 1.0))
+  expect winner(tab) == "The Sealed Prophecy" and totals(tab)[4] == "73"
+  tab.tap("Undo")
+  expect weights(tab) == ["× 3", "× 5", "× 2", "× 3"]
+  tab.tap("Undo")
+  expect weights(tab) == ["× 8", "× 5", "× 2", "× 3"] and tab.is_disabled("Undo")
+}
+
+test "a finger that rests on a track moves only the thumb, until it lifts" {
+  tab = open_phone(390, 800)
+  Pointer.finger.go_down(tab, on_track(tab, surprise, 0.2))
+  expect tab.value(surprise) == "2" and weights(tab)[0] == "× 8"
+  expect the_miser_wins_with(tab, "72") and tab.is_disabled("Undo")
+  tab.finger_up()
+  expect weights(tab)[0] == "× 2" and the_miser_wins_with(tab, "48")
 }

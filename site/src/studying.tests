@@ -1,5 +1,7 @@
-import test_tabs { css, open_tab }
-import ./reading { ratings, reasons }
+import test_tabs { BrowserTab, css, open_tab }
+import ./angles { Bearing }
+import ./geometry
+import ./reading { ratings, reasons, winner }
 import ./staging { example_after, open_evening, uncle_behind_sofa }
 
 with test_tabs
@@ -58,4 +60,35 @@ test "once he has turned, a handle is drawn in the room, and read from the way h
   tab.pointer_up()
   expect tab.attribute("Wedge’s end", "transform") == "translate(11.8 135)"
   expect tab.texts(css(".ink-0 .exposure")) == ["Shows from 75° right, clockwise to 140° right."]
+}
+
+// Drags the ◆ at the end of the Miser's wedge by way of these bearings, and back to where it began.
+fn take_round(tab: BrowserTab, route: [Bearing]) {
+  tab.resize(1280, 900)
+  tab.point_at(css(".plan"), 160.9, 135.0)
+  tab.pointer_down()
+  for bearing in route {
+    point = geometry.on_wall(bearing)
+    tab.point_at(css(".plan"), point.x, point.y)
+  }
+
+  tab.point_at(css(".plan"), 160.9, 135.0)
+  tab.pointer_up()
+}
+
+test "a handle that's taken right round him stays at the other edge" {
+  tab = open_tab("/")
+  take_round(tab, [220, 310, 40])
+  expect tab.texts(css(".ink-0 .exposure")) == ["Shows from every side."]
+  expect tab.texts(css(".ink-0 .way-out")) == ["No turn would hide it."]
+  expect reasons(tab)[0]
+    == "Uncle Ray, Grandma, Aunt Bea, Cousin Theo and Little Ivy "
+      + "would see the coin clipped behind your fingers."
+  expect winner(tab) == "The Restless Queen"
+  tab.click("Undo")
+  expect tab.texts(css(".ink-0 .exposure")) == ["Shows from 75° right, clockwise to 130° right."]
+
+  take_round(tab, [40, 310, 220])
+  expect tab.texts(css(".ink-0 .exposure")) == ["Shows from 75° right, clockwise to 76° right."]
+  expect winner(tab) == "The Miser’s Farewell"
 }

@@ -1,6 +1,6 @@
 import test_tabs { BrowserTab, css }
 import ./geometry { Point }
-import ./pointing { Pointer, on_plan, open_phone, scroll_to, scrolled }
+import ./pointing { Pointer, middle_of, on_plan, open_phone, scroll_to, scrolled }
 import ./reading { standings, totals, winner }
 
 with test_tabs
@@ -83,4 +83,14 @@ test "a second finger neither scrolls the page nor calls off the first's drag" {
   tab.finger_move(css(".plan"), 270.0, 0.0)
   tab.finger_up()
   expect scrolled(tab) == 0.0 and tab.attribute("Uncle Ray", "aria-valuenow") == "90"
+}
+
+test "a finger on a guest's name drags the guest, and doesn't scroll" {
+  tab = open_phone(390, 800)
+  name = middle_of(tab, css(".guest text", text: "Uncle Ray"))
+  (from, to) = (on_plan(tab, geometry.along(55, 190.0)), on_plan(tab, geometry.along(100, 190.0)))
+  Pointer.finger.drag(tab, name, Point { x: name.x + to.x - from.x, y: name.y + to.y - from.y })
+  saved = tab.stored(:local, "evening") else panic("nothing was saved")
+  expect saved.contains(`"name":"Uncle Ray","spot":{"bearing":100,"distance":190}`)
+  expect scrolled(tab) == 0.0 and winner(tab) == "The Restless Queen" and totals(tab)[1] == "70"
 }
