@@ -42,7 +42,7 @@ MISTAKES = [
     Mistake("a guest jumps sideways to the pointer", "dragging.stet",
             "held.origin.x + to.x - from.x", "to.x",
             "room.tests", "a guest who's held by the shoulder"),
-    Mistake("Down takes a guest farther", "dragging.stet",
+    Mistake("Down takes a guest farther", "arrow_keys.stet",
             "(0, -size)", "(0, size)",
             "room.tests", "Down brings a guest nearer"),
     Mistake("Redo has the wrong keys", "app.stet",

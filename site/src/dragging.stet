@@ -1,11 +1,9 @@
-// Moving things about the plan, by the pointer or by the arrow keys.
+// Moving things about the plan by the pointer.
 import browser
-import ./angles { Edge, EdgeDrag }
+import ./angles { EdgeDrag }
 import ./geometry { Point, sheet }
-import ./guests { Guest }
 import ./party
 import ./steadying
-import ./tricks { Trick }
 
 pub type Piece = magician | guest(id: Int) | edge(trick_id: Int, drag: EdgeDrag)
 
@@ -101,51 +99,4 @@ fn give_up_on(event: browser.PointerEvent) {
 fn point_under(event: PointerEvent) -> Point {
   scale = sheet.width() / event.width
   Point { x: event.x * scale - sheet.aside, y: event.y * scale - sheet.ahead }
-}
-
-// Left and right walk a guest round the magician, and up and down take them farther or nearer.
-pub fn walk(guest: Guest, event: KeyEvent) {
-  (turn, stride) = take_arrow(event) else return
-  if is_in_hand(guest.id) { return }
-  bearing = angles.turned(guest.spot.bearing, turn)
-  distance = F64(guest.spot.distance + stride * 3)
-  party.make(:move_guest(guest.id, geometry.indoors(bearing, distance)))
-}
-
-pub fn swing(trick: Trick, edge: Edge, event: KeyEvent) {
-  (right, up) = take_arrow(event) else return
-  if is_in_hand(trick.id) { return }
-  party.make(:set_wedge(trick.id, trick.wedge.with_edge_turned(edge, right + up)))
-}
-
-// He stays still while a ◆ is in hand too, since it would turn with him.
-pub fn pivot(event: KeyEvent) {
-  if event.key is not "ArrowLeft" | "ArrowRight" { return }
-  (right, _) = take_arrow(event) else return
-  if @in_hand is some(:magician) | some(:edge(_, _)) { return }
-  party.make(:face(angles.turn_by(right, party.current.facing)))
-}
-
-// A key leaves such a piece alone, since a step from where it's held would save the drag too.
-fn is_in_hand(id: Int) -> Bool {
-  match @in_hand {
-    some(:guest(held)) | some(:edge(held, _)) => held == id
-    some(:magician) | none => false
-  }
-}
-
-// How far right and up an arrow key goes. Any other key is left to the browser.
-fn take_arrow(event: KeyEvent) -> (Int, Int)? {
-  if event.alt or event.ctrl or event.meta { return none }
-  size = if event.shift { 1 } else { 5 }
-  arrow = match event.key {
-    "ArrowLeft" => (-size, 0)
-    "ArrowRight" => (size, 0)
-    "ArrowUp" => (0, size)
-    "ArrowDown" => (0, -size)
-    else => return none
-  }
-
-  event.prevent_default()
-  arrow
 }

@@ -1,5 +1,6 @@
 // What the magician is turned by: his figure, an arrow on a track in front of it, and a button.
 import ./angles { Facing, max_facing }
+import ./arrow_keys
 import ./dragging
 import ./geometry { Point }
 import ./party
@@ -20,7 +21,7 @@ pub view Pivot(facing: Facing) {
     aria-valuemax={max_facing}
     aria-valuenow={facing}
     aria-valuetext={wording.stance(facing)}
-    on.keydown={dragging.pivot(event)}
+    on.keydown={arrow_keys.pivot(event)}
   >
     <Arc class="track" degrees={max_facing}/>
     for limit in [-max_facing, max_facing] {

@@ -1,4 +1,5 @@
 // The plan of the room, with every trick's wedge and every guest.
+import ./arrow_keys
 import ./dragging
 import ./evening { Evening }
 import ./geometry { Point, walls }
@@ -84,7 +85,7 @@ view Token(guest: Guest) {
     aria-valuenow={guest.spot.bearing}
     aria-valuetext={wording.whereabouts(guest.spot, party.current.facing)}
     on.pointerdown={dragging.grab(:guest(guest.id), @point, event)}
-    on.keydown={dragging.walk(guest, event)}
+    on.keydown={arrow_keys.walk(guest, event)}
     on.pointerenter={@pointed_id = guest.id}
     on.pointerleave={@pointed_id = none}
     on.focus={@focused_id = guest.id}

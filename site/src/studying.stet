@@ -1,5 +1,6 @@
 // One trick's wedge is picked out on the plan, and has a handle on each edge.
 import ./angles { Edge, EdgeDrag }
+import ./arrow_keys
 import ./dragging
 import ./geometry
 import ./party
@@ -62,7 +63,7 @@ view Handle(trick: Trick, edge: Edge) {
     aria-valuenow={@bearing}
     aria-valuetext={wording.direction(@bearing)}
     on.pointerdown={dragging.grab(:edge(trick.id, EdgeDrag(trick.wedge, edge)), @point, event)}
-    on.keydown={dragging.swing(trick, edge, event)}
+    on.keydown={arrow_keys.swing(trick, edge, event)}
   >
     <circle r="18"/>
     <path d="M0 -11 l11 11 l-11 11 l-11 -11 z"/>
