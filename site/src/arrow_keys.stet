@@ -25,7 +25,7 @@ pub fn swing(trick: Trick, edge: Edge, event: KeyEvent) {
 pub fn pivot(event: KeyEvent) {
   if event.key is not "ArrowLeft" | "ArrowRight" { return }
   (right, _) = take_arrow(event) else return
-  if dragging.in_hand is some(:magician) | some(:edge(_, _)) { return }
+  if dragging.in_hand is some(:figure) | some(:arrow) | some(:edge(_, _)) { return }
   party.make(:face(angles.turn_by(right, party.current.facing)))
 }
 
@@ -34,7 +34,7 @@ pub fn pivot(event: KeyEvent) {
 fn is_in_hand(id: Int) -> Bool {
   match dragging.in_hand {
     some(:guest(held)) | some(:edge(held, _)) => held == id
-    some(:magician) | none => false
+    some(:figure) | some(:arrow) | none => false
   }
 }
 

@@ -5,12 +5,11 @@ import ./geometry { Point, sheet }
 import ./party
 import ./steadying
 
-pub type Piece = magician | guest(id: Int) | edge(trick_id: Int, drag: EdgeDrag)
+// The magician is turned by either of the first two.
+pub type Piece = figure | arrow | guest(id: Int) | edge(trick_id: Int, drag: EdgeDrag)
 
 // A piece follows the pointer from wherever it was taken hold of, so a press never makes it jump.
 data Grip { pointer: Int, piece: Piece, origin: Point, pressed_at: Point? = none }
-
-pub const his_middle = Point { x: 0.0, y: 0.0 }
 
 // Nearer to the magician's middle than this, the least tremor would swing him right round.
 const least_pull = 15.0
@@ -58,11 +57,10 @@ pub fn follow(event: PointerEvent) {
   to = point_under(event)
   target = Point { x: held.origin.x + to.x - from.x, y: held.origin.y + to.y - from.y }
   match edit held.piece {
-    :magician => if target.x.hypot(target.y) >= least_pull {
+    :figure | :arrow if target.x.hypot(target.y) >= least_pull =>
       party.try_out(:face(angles.turn_toward(geometry.bearing_of(target), party.current.facing)))
-    } else if held.origin == his_middle {
-      party.drop_trial()  // His figure is back where it was taken hold of.
-    }
+    :figure => party.drop_trial()  // It's back where it was taken hold of.
+    :arrow => {}  // It points no way from his middle, so he keeps the last that it did.
     :guest(id) => party.try_out(:move_guest(id, geometry.spot_at(target)))
     :edge(id, drag) => {
       bearing = angles.relative(geometry.bearing_of(target), party.current.facing)

@@ -7,6 +7,7 @@ import ./party
 import ./turning { Turn }
 import ./wording
 
+const his_middle = Point { x: 0.0, y: 0.0 }
 const track = 66.0
 
 fn on_track(degrees: Int) -> Point { geometry.along(angles.turned(0, degrees), track).rounded() }
@@ -28,15 +29,11 @@ pub view Pivot(facing: Facing) {
       <path class="stop" transform="rotate({limit})" d="M0 {-track - 5.0} v10"/>
     }
     // Held by the figure, he faces the way that he's pulled.
-    <circle
-      class="reach"
-      r="28"
-      on.pointerdown={dragging.grab(:magician, dragging.his_middle, event)}
-    />
+    <circle class="reach" r="28" on.pointerdown={dragging.grab(:figure, his_middle, event)}/>
     <g
       class="arrow"
       transform="rotate({facing})"
-      on.pointerdown={dragging.grab(:magician, on_track(facing), event)}
+      on.pointerdown={dragging.grab(:arrow, on_track(facing), event)}
     >
       <path class="gaze" d="M0 -30 V{-track}"/>
       <Arc class="shaft" degrees={18}/>
