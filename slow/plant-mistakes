@@ -34,13 +34,13 @@ MISTAKES = [
             "  if trick.wedge.width == 0 { return }\n", "",
             "editor.tests", "a wedge of no width is safe from every side"),
     Mistake("a guest jumps to the pointer", "dragging.stet",
-            "held.origin.y + to.y - from.y", "to.y",
+            "@origin.y + to.y - from.y", "to.y",
             "room.tests", "a guest who's held by the shoulder"),
     Mistake("the advice names a third trick that's ruled out", "judging.stet",
             "weights), at => not entries[at].is_ruled_out())", "weights), _ => true)",
             "verdict.tests", "the third trick that the sentence names"),
     Mistake("a guest jumps sideways to the pointer", "dragging.stet",
-            "held.origin.x + to.x - from.x", "to.x",
+            "@origin.x + to.x - from.x", "to.x",
             "room.tests", "a guest who's held by the shoulder"),
     Mistake("Down takes a guest farther", "arrow_keys.stet",
             "(0, -size)", "(0, size)",
@@ -52,7 +52,7 @@ MISTAKES = [
             "if before != @saved.value { @history.record(before) }", "@history.record(before)",
             "room.tests", "Down brings a guest nearer"),
     Mistake("Undo leaves a drag under way", "app.stet",
-            "  dragging.cancel()\n  match", "  match",
+            "  holding.cancel()\n  match", "  match",
             "room.tests", "a drag that's called off"),
     Mistake("a drag is saved before it's let go", "party.stet",
             "@saved.change(it => it.adjust(step))",

@@ -5,8 +5,8 @@ import widgets/shortcuts
 import widgets/toasts
 import widgets/tooltips
 import ./columns { Columns }
-import ./dragging
 import ./editor { Editor }
+import ./holding
 import ./party
 import ./room { Room }
 import ./sliders { Sliders }
@@ -40,7 +40,7 @@ const commands = [
 ]
 
 fn run(shortcut: Shortcut) {
-  dragging.cancel()
+  holding.cancel()
   match shortcut {
     :undo => party.step_back()
     :redo => party.step_forward()
@@ -65,7 +65,7 @@ view Page() {
   var listener = shortcuts.Listener()
 
   fn hear(key: KeyEvent) {
-    if key.key == "Escape" { dragging.cancel() }
+    if key.key == "Escape" { holding.cancel() }
     if @listener.press(key, commands) is some(shortcut) { run(shortcut) }
   }
 

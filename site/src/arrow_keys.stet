@@ -1,8 +1,8 @@
 // Moving a guest, a ◆ or the magician by the arrow keys.
 import ./angles { Edge }
-import ./dragging
 import ./geometry
 import ./guests { Guest }
+import ./holding
 import ./party
 import ./tricks { Trick }
 
@@ -25,14 +25,14 @@ pub fn swing(trick: Trick, edge: Edge, event: KeyEvent) {
 pub fn pivot(event: KeyEvent) {
   if event.key is not "ArrowLeft" | "ArrowRight" { return }
   (right, _) = take_arrow(event) else return
-  if dragging.in_hand is some(:figure) | some(:arrow) | some(:edge(_, _)) { return }
+  if holding.in_hand is some(:figure) | some(:arrow) | some(:edge(_, _)) { return }
   party.make(:face(angles.turn_by(right, party.current.facing)))
 }
 
-// A key leaves such a piece alone, since a step from where it's held would save the drag too. The id
-// may be a guest's or a trick's, since an evening numbers both from one counter.
+// A key leaves such a piece alone, since a step from where it's held would save the drag too. The
+// id may be a guest's or a trick's, since an evening numbers both from one counter.
 fn is_in_hand(id: Int) -> Bool {
-  match dragging.in_hand {
+  match holding.in_hand {
     some(:guest(held)) | some(:edge(held, _)) => held == id
     some(:figure) | some(:arrow) | none => false
   }

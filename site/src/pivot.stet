@@ -1,8 +1,8 @@
 // What the magician is turned by: his figure, an arrow on a track in front of it, and a button.
 import ./angles { Facing, max_facing }
 import ./arrow_keys
-import ./dragging
 import ./geometry { Point }
+import ./holding
 import ./party
 import ./turning { Turn }
 import ./wording
@@ -29,11 +29,11 @@ pub view Pivot(facing: Facing) {
       <path class="stop" transform="rotate({limit})" d="M0 {-track - 5.0} v10"/>
     }
     // Held by the figure, he faces the way that he's pulled.
-    <circle class="reach" r="28" on.pointerdown={dragging.grab(:figure, his_middle, event)}/>
+    <circle class="reach" r="28" on.pointerdown={holding.grab(:figure, his_middle, event)}/>
     <g
       class="arrow"
       transform="rotate({facing})"
-      on.pointerdown={dragging.grab(:arrow, on_track(facing), event)}
+      on.pointerdown={holding.grab(:arrow, on_track(facing), event)}
     >
       <path class="gaze" d="M0 -30 V{-track}"/>
       <Arc class="shaft" degrees={18}/>
@@ -53,7 +53,7 @@ view Arc(degrees: Int, ...path) {
 
 // What's offered during a drag can't be taken, since the drag may yet be called off.
 pub view TryTurn(turn: Turn) {
-  <button class="small try-turn" on.click={if dragging.in_hand is none { party.take_turn(turn) }}>
+  <button class="small try-turn" on.click={if holding.in_hand is none { party.take_turn(turn) }}>
     "Try that turn"
   </button>
 }

@@ -1,10 +1,10 @@
 // The plan of the room, with every trick's wedge and every guest.
 import ./arrow_keys
-import ./dragging
 import ./evening { Evening }
 import ./geometry { Point, walls }
 import ./guest_list { GuestList }
 import ./guests { Guest }
+import ./holding
 import ./judging
 import ./party
 import ./pivot { Pivot }
@@ -27,10 +27,10 @@ pub view Room() {
       class="plan"
       role="group"
       aria-label="Plan of the room"
-      on.pointerdown={dragging.press(event)}
-      on.pointermove={dragging.follow(event)}
-      on.pointerup={dragging.release(event)}
-      on.pointercancel={dragging.cancel()}
+      on.pointerdown={holding.press(event)}
+      on.pointermove={holding.follow(event)}
+      on.pointerup={holding.release(event)}
+      on.pointercancel={holding.cancel()}
     >
       view wedges() {
         for position, trick in party.current.tricks {
@@ -84,7 +84,7 @@ view Token(guest: Guest) {
     aria-valuemax="359"
     aria-valuenow={guest.spot.bearing}
     aria-valuetext={wording.whereabouts(guest.spot, party.current.facing)}
-    on.pointerdown={dragging.grab(:guest(guest.id), @point, event)}
+    on.pointerdown={holding.grab(:guest(guest.id), @point, event)}
     on.keydown={arrow_keys.walk(guest, event)}
     on.pointerenter={@pointed_id = guest.id}
     on.pointerleave={@pointed_id = none}
@@ -109,7 +109,7 @@ view Token(guest: Guest) {
 view RaisedNames() {
   if @focused_id is some(id) { <RaisedName id={id}/> }
   if @pointed_id is some(id) { <RaisedName id={id}/> }
-  if dragging.in_hand is some(:guest(id)) { <RaisedName id={id}/> }
+  if holding.in_hand is some(:guest(id)) { <RaisedName id={id}/> }
 }
 
 view RaisedName(id: Int) {

@@ -1,8 +1,8 @@
 // The weights, by which he says what matters on this occasion.
+import ./holding
 import ./party
 import ./scoring { Criterion, Reweighting }
 import ./slider { Slider }
-import ./steadying
 import ./tally { Tally }
 
 table question(criterion: Criterion) -> Str {
@@ -27,7 +27,7 @@ pub view Sliders() {
           min="0"
           max={scoring.max_weight}
           current={weight}
-          on.grab={steadying.keep_still("#weight-{criterion.name}", value)}
+          on.grab={holding.take_hold("#weight-{criterion.name}", value)}
           on.slide={party.slide(Reweighting { criterion, weight: value })}
           on.settle={party.end_slide()}
         />

@@ -1,8 +1,8 @@
 // One trick's wedge is picked out on the plan, and has a handle on each edge.
 import ./angles { Edge, EdgeDrag }
 import ./arrow_keys
-import ./dragging
 import ./geometry
+import ./holding
 import ./party
 import ./tricks { Trick }
 import ./wording
@@ -62,7 +62,7 @@ view Handle(trick: Trick, edge: Edge) {
     aria-valuemax="359"
     aria-valuenow={@bearing}
     aria-valuetext={wording.direction(@bearing)}
-    on.pointerdown={dragging.grab(:edge(trick.id, EdgeDrag(trick.wedge, edge)), @point, event)}
+    on.pointerdown={holding.grab(:edge(trick.id, EdgeDrag(trick.wedge, edge)), @point, event)}
     on.keydown={arrow_keys.swing(trick, edge, event)}
   >
     <circle r="18"/>
