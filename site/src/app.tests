@@ -3,14 +3,14 @@ import ./example
 import ./model { Action, Model }
 import ./pointing { click_and_pause }
 import ./reading { totals, winner }
+import ./writing { begin_trick, tear_out }
 
 with test_tabs
 
 test "Undo brings back a trick that was torn out, and Redo takes it away again" {
   tab = open_tab("/")
   expect tab.is_disabled("Undo") and tab.is_disabled("Redo")
-  click_and_pause(tab, "Revise The Restless Queen")
-  click_and_pause(tab, "Tear it out")
+  tear_out(tab, "The Restless Queen")
   tab.press("ctrl+z")
   expect totals(tab) == ["72", "70", "65", "57", "63"]
   tab.click("Redo")
@@ -21,8 +21,7 @@ test "Undo brings back a trick that was torn out, and Redo takes it away again" 
 test "notices of tricks that were torn out don't cover the next form's Save" {
   tab = open_tab("/")
   for name in ["The Miser’s Farewell", "The Restless Queen"] {
-    click_and_pause(tab, "Revise {name}")
-    click_and_pause(tab, "Tear it out")
+    tear_out(tab, name)
     expect tab.is_visible("{name} was torn out of the book. Undo brings it back.")
   }
 
@@ -145,8 +144,7 @@ test "a full book with long names fits a phone, a tablet and a laptop" {
   set_time_limit(120s)
   tab = open_tab("/")
   for letter in ["M", "W", "X"] {
-    click_and_pause(tab, "Add a trick")
-    tab.type("Name", letter.repeat(40))
+    begin_trick(tab, letter.repeat(40))
     tab.type("Rating for Surprise", "5")
     tab.type("Rating for Reliability", "5")
     click_and_pause(tab, "Save")

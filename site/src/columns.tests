@@ -1,7 +1,7 @@
 import test_tabs { css, open_tab }
-import ./pointing { click_and_pause }
 import ./reading { ratings, reasons, standings, totals }
 import ./staging { full_house, open_evening }
+import ./writing { add_trick }
 
 with test_tabs
 
@@ -64,9 +64,7 @@ test "no row of columns starts with a rule, however they wrap" {
   set_time_limit(120s)
   tab = open_tab("/")
   for name in ["Six", "Seven", "Eight"] {
-    click_and_pause(tab, "Add a trick")
-    tab.type("Name", name)
-    click_and_pause(tab, "Save")
+    add_trick(tab, name)
     for (width, is_printing) in [(700, true), (1100, true), (1100, false), (1280, false)] {
       tab.resize(width, 800)
       tab.set_printing(is_printing)

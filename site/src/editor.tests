@@ -1,13 +1,9 @@
-import test_tabs { BrowserTab, css, open_tab, role }
+import test_tabs { css, open_tab, role }
 import ./pointing { click_and_pause }
 import ./reading { reasons, standings, totals, winner }
+import ./writing { add_trick, begin_trick, revise, tear_out }
 
 with test_tabs
-
-fn begin_trick(tab: BrowserTab, name: Str) {
-  click_and_pause(tab, "Add a trick")
-  tab.type("Name", name)
-}
 
 test "a trick of his own is rated, judged and picked out on the plan" {
   tab = open_tab("/")
@@ -63,43 +59,31 @@ test "a canceled revision leaves no trace" {
 
 test "the verdict makes sense as the tricks are torn out, down to none" {
   tab = open_tab("/")
-  for name in ["Miser’s Farewell", "Restless Queen", "Sealed Prophecy"] { tear_out(tab, name) }
+  for name in ["The Miser’s Farewell", "The Restless Queen", "The Sealed Prophecy"] {
+    tear_out(tab, name)
+  }
+
   expect standings(tab) == ["Ruled out", "Tonight’s trick"]
   expect tab.texts(css(".advice")) == ["It is the only trick standing, so no weight can unseat it."]
-  tear_out(tab, "Wandering Olive")
+  tear_out(tab, "The Wandering Olive")
   expect tab.is_visible("Every trick would be seen through. Move someone out of a wedge.")
-  tear_out(tab, "Wedded Rings")
+  tear_out(tab, "The Wedded Rings")
   expect tab.is_visible("The book is empty. Add a trick to begin.")
   expect tab.count(css(".wedge")) == 0 and tab.count(css(".handle")) == 0
 }
 
-fn tear_out(tab: BrowserTab, name: Str) {
-  click_and_pause(tab, "Revise The {name}")
-  click_and_pause(tab, "Tear it out")
-}
-
 test "a full book takes no more, but can still be revised" {
   tab = open_tab("/")
-  for name in ["Six", "Seven", "Eight"] {
-    begin_trick(tab, name)
-    click_and_pause(tab, "Save")
-  }
-
+  for name in ["Six", "Seven", "Eight"] { add_trick(tab, name) }
   expect tab.is_disabled("Add a trick")
-  click_and_pause(tab, "Revise Eight")
-  tab.type("Rating for Pocket space", "1")
-  click_and_pause(tab, "Save")
+  revise(tab, "Eight", "Rating for Pocket space", "1")
   expect totals(tab)[5..] == ["54", "54", "48"]
 }
 
 test "a new trick isn't lost if another tab fills the book first" {
   (first, second) = (open_tab("/"), open_tab("/"))
   begin_trick(first, "Nine")
-  for name in ["Six", "Seven", "Eight"] {
-    begin_trick(second, name)
-    click_and_pause(second, "Save")
-  }
-
+  for name in ["Six", "Seven", "Eight"] { add_trick(second, name) }
   click_and_pause(first, "Save")
   expect first.texts(role(:alert)) == ["The book is full. Tear out another trick first."]
   expect first.value("Name") == "Nine"
@@ -118,9 +102,7 @@ test "a wedge of no width is safe from every side, and leaves the plan" {
 
 test "a space after the secret's full stop doesn't reach the reason" {
   tab = open_tab("/")
-  click_and_pause(tab, "Revise The Wedded Rings")
-  tab.type("From there, they would see", "the gap. ")
-  click_and_pause(tab, "Save")
+  revise(tab, "The Wedded Rings", "From there, they would see", "the gap. ")
   expect reasons(tab) == ["Little Ivy would see the gap."]
 }
 

@@ -3,6 +3,7 @@ import test_tabs { BrowserTab, css }
 import ./evening { Evening }
 import ./pointing { click_and_pause }
 import ./reading { numerals, put_away_line, reasons, standings, totals, winner }
+import ./writing { revise, tear_out }
 
 const criteria = ["Surprise", "Reliability", "Reset time", "Pocket space"]
 const book_numerals = ["I", "II", "III", "IV", "V", "VI", "VII", "VIII"]
@@ -92,15 +93,10 @@ pub fn Model.act(edit self, tab: BrowserTab, action: Action) {
     }
     :rate(pick, criterion, stars) => if @pick_column(pick) is some(at) {
       edit trick = @tricks[at]
-      click_and_pause(tab, "Revise {trick.name}")
-      tab.type("Rating for {criteria[criterion % 4]}", "{stars + 1}")
-      click_and_pause(tab, "Save")
+      revise(tab, trick.name, "Rating for {criteria[criterion % 4]}", "{stars + 1}")
       trick.ratings[criterion % 4] = stars + 1
     }
-    :tear_out(pick) => if @pick_column(pick) is some(at) {
-      click_and_pause(tab, "Revise {@tricks.remove(at).name}")
-      click_and_pause(tab, "Tear it out")
-    }
+    :tear_out(pick) => if @pick_column(pick) is some(at) { tear_out(tab, @tricks.remove(at).name) }
     :send_home(pick) => if not @guests.is_empty() {
       click_and_pause(tab, "Guest list")
       tab.click("Send {@guests.remove(pick % @guests.size).name} home")

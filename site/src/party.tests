@@ -2,6 +2,7 @@ import test_tabs { BrowserTab, css, open_blank_tab, open_tab, role }
 import ./pointing { click_and_pause }
 import ./reading { reasons, totals, winner }
 import ./staging { example_after, open_evening }
+import ./writing { add_trick, revise, tear_out }
 
 with test_tabs
 
@@ -10,9 +11,7 @@ test "tricks, weights, guests and wedges all outlast a reload" {
   tab.type("Weight of Surprise", "10")
   for _ in 0..3 { tab.press_in("Uncle Ray", "right") }
   tab.press_in("Wedge’s start", "left")
-  click_and_pause(tab, "Add a trick")
-  tab.type("Name", "The Shy Thimble")
-  click_and_pause(tab, "Save")
+  add_trick(tab, "The Shy Thimble")
   tab.reload()
   expect totals(tab) == ["80", "78", "73", "67", "69", "60"]
   expect reasons(tab)[0] == "Uncle Ray would see the coin clipped behind your fingers."
@@ -105,8 +104,7 @@ test "saving a revision puts back a trick that another tab tore out meanwhile" {
   (first, second) = (open_tab("/"), open_tab("/"))
   click_and_pause(first, "Revise The Restless Queen")
   first.type("Rating for Surprise", "5")
-  click_and_pause(second, "Revise The Restless Queen")
-  click_and_pause(second, "Tear it out")
+  tear_out(second, "The Restless Queen")
   second.type("Weight of Pocket space", "4")
   click_and_pause(first, "Save")
   expect totals(first) == ["77", "66", "58", "67", "82"] and totals(second) == totals(first)
@@ -118,9 +116,7 @@ test "a form that was left open doesn't write over what another tab has revised"
   first.type("Rating for Pocket space", "5")
   notice = "This entry was changed in another tab, so Save adds yours as a new one."
   expect not first.is_visible(notice) and first.is_visible("Tear it out")
-  click_and_pause(second, "Revise The Restless Queen")
-  second.type("Rating for Surprise", "1")
-  click_and_pause(second, "Save")
+  revise(second, "The Restless Queen", "Rating for Surprise", "1")
   expect first.is_visible(notice) and not first.is_visible("Tear it out")
   click_and_pause(first, "Save")
   expect totals(second) == ["72", "46", "65", "57", "63"]
@@ -139,12 +135,6 @@ test "a form that was left open doesn't write over a new trick that has been giv
   add_trick(second, "Two")
   click_and_pause(first, "Save")
   expect second.texts(css(".entry h3"))[5..] == ["Two", "One"]
-}
-
-fn add_trick(tab: BrowserTab, name: Str) {
-  click_and_pause(tab, "Add a trick")
-  tab.type("Name", name)
-  click_and_pause(tab, "Save")
 }
 
 // A tab that the browser has frozen doesn't hear what another saves meanwhile.

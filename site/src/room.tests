@@ -2,6 +2,7 @@ import test_tabs { BrowserTab, css, open_tab }
 import ./pointing { click_and_pause }
 import ./reading { ratings, reasons, standings, totals, winner }
 import ./staging { example_after, open_evening, uncle_behind_sofa }
+import ./writing { revise }
 
 with test_tabs
 
@@ -128,9 +129,7 @@ test "a drag that's called off isn't saved along with a change that was made dur
 test "a drag keeps a rating that another tab revised while it was under way" {
   (first, second) = (open_tab("/"), open_tab("/"))
   carry_uncle(first, 270.0, 0.0)
-  click_and_pause(second, "Revise The Sealed Prophecy")
-  second.type("Rating for Surprise", "5")
-  click_and_pause(second, "Save")
+  revise(second, "The Sealed Prophecy", "Rating for Surprise", "5")
   first.pointer_up()
   expect totals(first) == ["72", "70", "65", "57", "79"] and totals(second) == totals(first)
   expect standings(second)[0] == "Ruled out"

@@ -4,6 +4,7 @@ import ./pointing { click_and_pause }
 import ./reading { numerals, put_away_line, reasons, standings, totals }
 import ./staging { example_after, open_evening, small_party, uncle_behind_sofa }
 import ./tricks { Trick }
+import ./writing { add_trick, revise, tear_out }
 
 with test_tabs
 
@@ -113,14 +114,10 @@ test "a ruled-out trick stays with its reason, however far behind it is" {
 
 test "a trick that's put away keeps its name, and a reload turns the switch off" {
   tab = open_short_list()
-  click_and_pause(tab, "Revise The Sealed Prophecy")
-  tab.type("Rating for Surprise", "2")
-  click_and_pause(tab, "Save")
+  revise(tab, "The Sealed Prophecy", "Rating for Surprise", "2")
   expect totals(tab) == ["72", "70", "65"] and put_away_line(tab) == olive_and_prophecy_away
 
-  click_and_pause(tab, "Add a trick")
-  tab.type("Name", "The Sealed Prophecy")
-  click_and_pause(tab, "Save")
+  add_trick(tab, "The Sealed Prophecy")
   expect tab.texts(role(:alert)) == ["The name “The Sealed Prophecy” is taken."]
   tab.click("Cancel")
   tab.reload()
@@ -131,11 +128,7 @@ test "with no winner, or no tricks, nothing is put away" {
   tab = open_evening(small_party([0, 3], [100, 200]))
   tab.click("Short list")
   expect totals(tab) == ["72", "57"] and put_away_line(tab) is none
-  for name in ["The Miser’s Farewell", "The Wandering Olive"] {
-    click_and_pause(tab, "Revise {name}")
-    click_and_pause(tab, "Tear it out")
-  }
-
+  for name in ["The Miser’s Farewell", "The Wandering Olive"] { tear_out(tab, name) }
   expect totals(tab).is_empty() and put_away_line(tab) is none and tab.is_checked("Short list")
 }
 
@@ -174,12 +167,7 @@ test "on a phone, a finger can work the switch, and tricks that are put away sti
   set_time_limit(120s)
   tab = open_short_list()
   long_names = ["M", "W", "X"].map(letter => letter.repeat(40))
-  for name in long_names {
-    click_and_pause(tab, "Add a trick")
-    tab.type("Name", name)
-    click_and_pause(tab, "Save")
-  }
-
+  for name in long_names { add_trick(tab, name) }
   tab.resize(360, 800)
   expect put_away_line(tab)
     == "Put away: The Wandering Olive, {long_names[0]}, {long_names[1]} and {long_names[2]}."

@@ -1,7 +1,7 @@
 import test_tabs { BrowserTab, css, open_tab, role }
-import ./pointing { click_and_pause }
 import ./reading { reasons, stance, standings, winner }
 import ./staging { miser, open_evening, prophecy, small_party }
+import ./writing { revise }
 
 with test_tabs
 
@@ -80,19 +80,13 @@ test "if no turn leaves 10°, the one that leaves the most is offered, and then 
   expect leeway(tab, 0)[0] == "Turn 42° left, and you have 2° to spare."
 }
 
-fn set_prophecy_width(tab: BrowserTab, width: Int) {
-  click_and_pause(tab, "Revise The Sealed Prophecy")
-  tab.type("Width of the wedge", "{width}")
-  click_and_pause(tab, "Save")
-}
-
 test "he turns right if either way would do, and not at all for a full circle or no wedge" {
   tab = open_evening(small_party([prophecy], [180]))
   expect winner(tab) == "Nothing, as yet"
   expect leeway(tab, 0)[0] == "Turn 20° right, and you have 10° to spare."
-  set_prophecy_width(tab, 360)
+  revise(tab, "The Sealed Prophecy", "Width of the wedge", "360")
   expect leeway(tab, 0) == ["No turn would hide it."]
-  set_prophecy_width(tab, 0)
+  revise(tab, "The Sealed Prophecy", "Width of the wedge", "0")
   expect winner(tab) == "The Sealed Prophecy" and leeway(tab, 0).is_empty()
 }
 

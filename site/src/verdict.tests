@@ -6,6 +6,7 @@ import ./reading { stance, standings, totals, winner }
 import ./scoring { Criterion, Rating, Ratings, Weights }
 import ./staging { example_after, open_evening, prophecy, small_party, uncle_behind_sofa }
 import ./tricks { Trick }
+import ./writing { revise }
 
 with test_tabs
 
@@ -43,9 +44,7 @@ test "a higher total that's ruled out is explained" {
 
 test "the third trick that the sentence names is never one that's ruled out" {
   tab = open_tab("/")
-  click_and_pause(tab, "Revise The Wedded Rings")
-  tab.type("Rating for Reliability", "5")
-  click_and_pause(tab, "Save")
+  revise(tab, "The Wedded Rings", "Rating for Reliability", "5")
   for criterion in Criterion.all { tab.type("Weight of {criterion.label}", "0") }
   expect tab.has_text(css(".advice"), "though The Sealed Prophecy then has 5.")
 }
