@@ -2,7 +2,7 @@ import test_tabs { css, open_tab }
 import ./example
 import ./model { Action, Model }
 import ./pointing { click_and_pause }
-import ./reading { totals, winner }
+import ./reading { totals, weights, winner }
 import ./writing { begin_trick, tear_out }
 
 with test_tabs
@@ -84,7 +84,7 @@ test "Undo can't erase another tab's work" {
   first.type("Weight of Surprise", "1")
   expect first.is_enabled("Undo")
   second.type("Weight of Reliability", "1")
-  expect first.is_disabled("Undo") and first.texts(css(".weight")) == ["× 1", "× 1", "× 2", "× 3"]
+  expect first.is_disabled("Undo") and weights(first) == ["× 1", "× 1", "× 2", "× 3"]
 }
 
 test "restoring the example asks first, and can be undone" {

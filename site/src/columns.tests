@@ -1,5 +1,5 @@
 import test_tabs { css, open_tab }
-import ./reading { ratings, reasons, standings, totals }
+import ./reading { ratings, reasons, standings, totals, weights }
 import ./staging { full_house, open_evening }
 import ./writing { add_trick }
 
@@ -33,7 +33,7 @@ test "sliding the weights changes the totals and the order, and no rating" {
   tab.type("Weight of Reliability", "10")
   tab.type("Weight of Reset time", "3")
   tab.type("Weight of Pocket space", "0")
-  expect tab.texts(css(".weight")) == ["× 1", "× 10", "× 3", "× 0"]
+  expect weights(tab) == ["× 1", "× 10", "× 3", "× 0"]
   expect totals(tab) == ["49", "53", "59", "31", "56"]
 
   // The rings now have the best total, and are still out.

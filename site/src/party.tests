@@ -1,7 +1,7 @@
 import test_tabs { BrowserTab, css, open_blank_tab, open_tab, role }
 import ./pointing { click_and_pause }
-import ./reading { reasons, totals, winner }
-import ./staging { example_after, open_evening }
+import ./reading { reasons, saved_text, totals, winner }
+import ./staging { edit_save, example_after, open_evening }
 import ./writing { add_trick, revise, tear_out }
 
 with test_tabs
@@ -20,7 +20,6 @@ test "tricks, weights, guests and wedges all outlast a reload" {
 test "a save that breaks the rules is set aside, and the page says so" {
   tab = open_tab("/")
   tab.type("Weight of Surprise", "10")
-  text = tab.stored(:local, "evening") else panic("nothing was saved")
   (sound, damaged) = each(
     (`"surprise":10`, `"surprise":11`),
     (`"id":2`, `"id":1`),
@@ -34,20 +33,20 @@ test "a save that breaks the rules is set aside, and the page says so" {
     (`"bearing":55,"distance":190`, `"bearing":180,"distance":400`),
     (`"bearing":55,"distance":190`, `"bearing":180,"distance":99`),
   )
-  tab.store(:local, "evening", text.replace(sound, damaged))
+  edit_save(tab, sound, damaged)
+  unreadable = saved_text(tab)
   tab.reload()
   expect tab.has_text(role(:alert), "couldn’t be read")
   expect totals(tab) == ["72", "70", "65", "57", "63"]
   tab.type("Weight of Surprise", "9")
-  expect tab.stored(:local, "evening.unread") == text.replace(sound, damaged)
+  expect tab.stored(:local, "evening.unread") == unreadable
 }
 
 test "a save with no ids left refuses a new trick and a new guest, and says why" {
   tab = open_tab("/")
   tab.type("Weight of Surprise", "10")
-  text = tab.stored(:local, "evening") else panic("nothing was saved")
-  spent = text.replace(`"next_id":11`, `"next_id":9223372036854775807`)
-  tab.store(:local, "evening", spent)
+  edit_save(tab, `"next_id":11`, `"next_id":9223372036854775807`)
+  spent = saved_text(tab)
   tab.reload()
 
   reason = "This evening has no numbers left for new tricks or guests. "
@@ -58,7 +57,7 @@ test "a save with no ids left refuses a new trick and a new guest, and says why"
   click_and_pause(tab, "Guest list")
   tab.type("New guest’s name", "Nan")
   tab.click("Invite")
-  expect tab.texts(role(:alert)) == [reason] and tab.stored(:local, "evening") == spent
+  expect tab.texts(role(:alert)) == [reason] and saved_text(tab) == spent
 }
 
 // This is cut from a save by the first release. Uncle Ray is against the back wall, and a trick has
@@ -84,8 +83,7 @@ test "a save may face as far as the limit, and is set aside if it faces beyond i
   tab = open_evening(example_after([:face(limit)]))
   expect tab.count(role(:alert)) == 0 and tab.is_visible("Facing 60° {side} of the hearth")
 
-  text = tab.stored(:local, "evening") else panic("nothing was saved")
-  tab.store(:local, "evening", text.replace("\"facing\":{limit}", "\"facing\":{beyond}"))
+  edit_save(tab, "\"facing\":{limit}", "\"facing\":{beyond}")
   tab.reload()
   expect tab.has_text(role(:alert), "couldn’t be read") and tab.is_visible("Facing the hearth")
 }
@@ -137,16 +135,10 @@ test "a form that was left open doesn't write over a new trick that has been giv
   expect second.texts(css(".entry h3"))[5..] == ["Two", "One"]
 }
 
-// A tab that the browser has frozen doesn't hear what another saves meanwhile.
-fn save_unheard(tab: BrowserTab, was: Str, now: Str) {
-  text = tab.stored(:local, "evening") else panic("nothing was saved")
-  tab.store(:local, "evening", text.replace(was, now), is_heard: false)
-}
-
 test "Undo doesn't erase a change that another tab made while this one was asleep" {
   tab = open_tab("/")
   tab.type("Weight of Surprise", "1")
-  save_unheard(tab, "Grandma", "Nan")
+  edit_save(tab, "Grandma", "Nan", is_heard: false)
   tab.click("Undo")
   tab.reload()
   expect tab.texts(css(".guest"))[1] == "Nan"
@@ -172,10 +164,10 @@ test "nothing that a tab does on waking loses a change that it slept through" {
   set_time_limit(120s)
   tab = open_tab("/")
   for doing in [Doing.walk, :walk, :undo] { carry_out(tab, doing, 0) }
-  save_unheard(tab, "Grandma", "Nan")
+  edit_save(tab, "Grandma", "Nan", is_heard: false)
   for number, doing in [each(Doing.all), each(Doing.all), :undo, :undo] {
     carry_out(tab, doing, number)
-    expect (tab.stored(:local, "evening") else "").contains("Nan")
+    expect saved_text(tab).contains("Nan")
   }
 }
 
@@ -187,7 +179,7 @@ test "a form isn't dropped because of a change that its tab slept through" {
   click_and_pause(tab, opener)
   tab.type("Name", "Two")
   tab.type("The effect", "It hides.")
-  save_unheard(tab, `"One"`, `"Two"`)
+  edit_save(tab, `"One"`, `"Two"`, is_heard: false)
   tab.click(button)
   expect tab.count(role(:alert)) == 1 and tab.value("The effect") == "It hides."
 }

@@ -1,5 +1,5 @@
 // Points at places in the window, whatever lies there, for the page tests.
-import test_tabs { BrowserTab, css, open_blank_tab, wait }
+import test_tabs { BoundingBox, BrowserTab, css, open_blank_tab, wait }
 import ./geometry { Point, sheet }
 
 const root = css("html")
@@ -81,7 +81,10 @@ pub fn Pointer.drag(self, tab: BrowserTab, from: Point, to: Point) {
 
 // A place on a slider's track, from 0.0 at its least value to 1.0 at its greatest.
 pub fn on_track(tab: BrowserTab, slider: Str, share: F64) -> Point {
-  box = tab.bounding_box(slider)
+  on_track_in(tab.bounding_box(slider), share)
+}
+
+pub fn on_track_in(box: BoundingBox, share: F64) -> Point {
   Point { x: box.x + 8.0 + (box.width - 16.0) * share, y: box.y + box.height / 2.0 }
 }
 

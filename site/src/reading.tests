@@ -1,4 +1,4 @@
-// Reads back what the page shows, for the page tests.
+// Reads back what the page shows and saves, for the page tests.
 import test_tabs { BrowserTab, css }
 
 pub fn totals(tab: BrowserTab) -> List<Text> { tab.texts(css(".entry .total")) }
@@ -10,3 +10,7 @@ pub fn put_away_line(tab: BrowserTab) -> Text? { tab.texts(css(".put-away")).fir
 pub fn winner(tab: BrowserTab) -> Text { tab.texts(css(".verdict .winner")).join("|") }
 pub fn stance(tab: BrowserTab) -> Text { tab.texts(css(".stance")).join("|") }
 pub fn weights(tab: BrowserTab) -> List<Text> { tab.texts(css(".weight")) }
+
+pub fn saved_text(tab: BrowserTab) -> Text {
+  tab.stored(:local, "evening") else panic("nothing was saved")
+}

@@ -1,6 +1,8 @@
 import test_tabs { BrowserTab, css }
 import ./geometry { Point }
-import ./pointing { Pointer, click_and_pause, on_track, open_phone, scroll_to, scrolled }
+import ./pointing {
+  Pointer, click_and_pause, on_track, on_track_in, open_phone, scroll_to, scrolled,
+}
 import ./reading { totals, weights, winner }
 
 with test_tabs
@@ -62,7 +64,7 @@ test "a swipe that scrolls leaves every slider, Undo and Redo as they were, wher
     bring_to_middle(tab, sliders, at)
     (shown, saved) = (tab.screen(), tab.stored(:local, "evening"))
     box = tab.bounding_boxes(sliders)[at]
-    from = Point { x: box.x + 8.0 + (box.width - 16.0) * share, y: box.y + box.height / 2.0 }
+    from = on_track_in(box, share)
 
     // A thumb often rolls a little to the side before it sets off.
     Pointer.finger.go_down(tab, from)

@@ -5,6 +5,7 @@ import ./angles { Bearing, Wedge }
 import ./evening { Evening, Step }
 import ./example
 import ./guests { Spot }
+import ./reading { saved_text }
 import ./tricks { Trick }
 
 // Positions in the example's book.
@@ -53,4 +54,12 @@ pub fn open_evening(planned: Evening) -> BrowserTab {
   tab.store(:local, "evening", json.encode(planned))
   tab.visit("/")
   tab
+}
+
+// Changes the saved text behind the page's back. A tab that the browser has frozen doesn't hear.
+pub fn edit_save(tab: BrowserTab, was: Str, now: Str, is_heard: Bool = true) {
+  text = saved_text(tab)
+  expect text.contains(was)
+  tab.store(:local, "evening", text.replace(was, now), is_heard: is_heard)
+  expect saved_text(tab) == text.replace(was, now)
 }

@@ -1,7 +1,7 @@
 import test_tabs { BrowserTab, css }
 import ./geometry { Point }
 import ./pointing { Pointer, middle_of, on_plan, open_phone, scroll_to, scrolled }
-import ./reading { standings, totals, winner }
+import ./reading { saved_text, standings, totals, winner }
 
 with test_tabs
 
@@ -90,7 +90,6 @@ test "a finger on a guest's name drags the guest, and doesn't scroll" {
   name = middle_of(tab, css(".guest text", text: "Uncle Ray"))
   (from, to) = (on_plan(tab, geometry.along(55, 190.0)), on_plan(tab, geometry.along(100, 190.0)))
   Pointer.finger.drag(tab, name, Point { x: name.x + to.x - from.x, y: name.y + to.y - from.y })
-  saved = tab.stored(:local, "evening") else panic("nothing was saved")
-  expect saved.contains(`"name":"Uncle Ray","spot":{"bearing":100,"distance":190}`)
+  expect saved_text(tab).contains(`"name":"Uncle Ray","spot":{"bearing":100,"distance":190}`)
   expect scrolled(tab) == 0.0 and winner(tab) == "The Restless Queen" and totals(tab)[1] == "70"
 }

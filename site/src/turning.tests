@@ -1,6 +1,6 @@
 import test_tabs { BrowserTab, css, open_tab, role }
-import ./reading { reasons, stance, standings, winner }
-import ./staging { miser, open_evening, prophecy, small_party }
+import ./reading { reasons, saved_text, stance, standings, winner }
+import ./staging { edit_save, miser, open_evening, prophecy, small_party }
 import ./writing { revise }
 
 with test_tabs
@@ -43,10 +43,8 @@ test "under 10° is a close call, which is repeated under the winner and alters 
 
 test "a save with no facing faces the hearth, and the earlier of two equally near guests is named" {
   tab = open_evening(small_party([miser], each([145, 60], [60, 145])))
-  text = tab.stored(:local, "evening") else panic("nothing was saved")
-  earlier = text.replace(`,"facing":0`, "")
-  expect not earlier.contains("facing")
-  tab.store(:local, "evening", earlier)
+  edit_save(tab, `,"facing":0`, "")
+  expect not saved_text(tab).contains("facing")
   tab.reload()
   expect tab.count(role(:alert)) == 0 and stance(tab) == "Facing the hearth"
   expect leeway(tab, 0) == ["Ann is 15° from seeing it."]
@@ -112,8 +110,7 @@ test "a turn may go from one limit to the other" {
 
 test "a turn that was offered before a save that the tab slept through is offered afresh" {
   tab = open_evening(small_party([miser], [100]))
-  text = tab.stored(:local, "evening") else panic("nothing was saved")
-  tab.store(:local, "evening", text.replace(`"bearing":100`, `"bearing":120`), is_heard: false)
+  edit_save(tab, `"bearing":100`, `"bearing":120`, is_heard: false)
   try_turn(tab, 0)
   expect stance(tab) == "Facing the hearth"
   expect leeway(tab, 0)[0] == "Turn 20° left, and you have 10° to spare."
