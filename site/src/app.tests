@@ -1,7 +1,7 @@
 import test_tabs { css, open_tab }
 import ./example
 import ./model { Action, Model }
-import ./pointing { click_and_pause }
+import ./pointing { click_and_pause, pick_up_uncle, plan }
 import ./reading { totals, weights, winner }
 import ./writing { begin_trick, tear_out }
 
@@ -70,9 +70,8 @@ test "a whole drag is one step to undo, and a press that goes nowhere is none" {
   tab = open_tab("/")
   tab.click("Uncle Ray")
   expect tab.is_disabled("Undo")
-  tab.point_at(css(".plan"), 155.6, -109.0)
-  tab.pointer_down()
-  for y in [-150.0, -30.0, 20.0] { tab.point_at(css(".plan"), 270.0, y) }
+  pick_up_uncle(tab)
+  for y in [-150.0, -30.0, 20.0] { tab.point_at(plan, 270.0, y) }
   tab.pointer_up()
   expect winner(tab) == "The Restless Queen"
   tab.click("Undo")

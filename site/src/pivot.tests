@@ -1,9 +1,8 @@
 import test_tabs { BrowserTab, css, open_tab }
+import ./pointing { plan }
 import ./reading { ratings, stance, standings, totals }
 
 with test_tabs
-
-const plan = css(".plan")
 
 test "Left and Right turn him by 5°, or 1° with Shift, as far as the limit" {
   tab = open_tab("/")

@@ -3,6 +3,10 @@ import test_tabs { BoundingBox, BrowserTab, css, open_blank_tab, wait }
 import ./geometry { Point, sheet }
 
 const root = css("html")
+pub const plan = css(".plan")
+
+// Where he stands on the example's plan, which is 55° right and 1.9 m away.
+pub const uncle_ray = Point { x: 155.6, y: -109.0 }
 
 // For a button that opens or closes a dialog. A press that came at once might be half of a double
 // tap, and only Chromium could tell.
@@ -90,7 +94,18 @@ pub fn on_track_in(box: BoundingBox, share: F64) -> Point {
 
 // Where a point of the plan is in the window just now.
 pub fn on_plan(tab: BrowserTab, point: Point) -> Point {
-  box = tab.bounding_box(css(".plan"))
+  box = tab.bounding_box(plan)
   scale = box.width / sheet.width()
   Point { x: box.x + (point.x + sheet.aside) * scale, y: box.y + (point.y + sheet.ahead) * scale }
+}
+
+pub fn pick_up_uncle(tab: BrowserTab) {
+  tab.point_at(plan, uncle_ray.x, uncle_ray.y)
+  tab.pointer_down()
+}
+
+// This leaves him held at that point of the plan.
+pub fn carry_uncle(tab: BrowserTab, x: F64, y: F64) {
+  pick_up_uncle(tab)
+  tab.point_at(plan, x, y)
 }

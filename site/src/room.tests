@@ -1,23 +1,10 @@
 import test_tabs { BrowserTab, css, open_tab }
-import ./pointing { click_and_pause }
-import ./reading { ratings, reasons, standings, totals, winner }
+import ./pointing { carry_uncle, click_and_pause, pick_up_uncle, plan, uncle_ray }
+import ./reading { is_uncle_where_he_began, place_of, ratings, reasons, standings, totals, winner }
 import ./staging { example_after, open_evening, uncle_behind_sofa }
 import ./writing { revise }
 
 with test_tabs
-
-const plan = css(".plan")
-
-// Picks Uncle Ray up, and holds him at a point of the plan.
-fn carry_uncle(tab: BrowserTab, x: F64, y: F64) {
-  tab.point_at(plan, 155.6, -109.0)
-  tab.pointer_down()
-  tab.point_at(plan, x, y)
-}
-
-fn place_of(tab: BrowserTab, name: Str) -> Text? {
-  tab.attribute(css(".guest", showing: name), "transform")
-}
 
 test "a wedge is drawn between its two edges" {
   tab = open_tab("/")
@@ -65,7 +52,7 @@ test "the verdict follows a drag, and Escape takes it back" {
   tab.point_at(plan, 260.0, 10.0)
   tab.pointer_up()
   expect winner(tab) == "The Miser’s Farewell"
-  expect place_of(tab, "Uncle Ray") == "translate(155.6 -109)"
+  expect is_uncle_where_he_began(tab)
 }
 
 test "a guest who's dragged off the plan stops at the wall" {
@@ -77,7 +64,7 @@ test "a guest who's dragged off the plan stops at the wall" {
 
 test "a second finger is ignored, and an interrupted touch puts the guest back" {
   tab = open_tab("/")
-  tab.finger_down(plan, 155.6, -109.0)
+  tab.finger_down(plan, uncle_ray.x, uncle_ray.y)
   tab.finger_move(plan, 270.0, 0.0)
   tab.finger_down(plan, -174.0, 15.0, finger: 2)
   tab.finger_move(plan, 0.0, -100.0, finger: 2)
@@ -101,7 +88,7 @@ test "by the arrow keys, one degree is the difference between safe and seen" {
 test "a guest who's held by the shoulder doesn't jump to the pointer" {
   tab = open_tab("/")
   (aside, below) = each((0.0, 15.0), (15.0, 0.0))
-  tab.point_at(plan, 155.6 + aside, -109.0 + below)
+  tab.point_at(plan, uncle_ray.x + aside, uncle_ray.y + below)
   tab.pointer_down()
   tab.point_at(plan, 270.0 + aside, below)
   tab.pointer_up()
@@ -123,7 +110,7 @@ test "a drag that's called off isn't saved along with a change that was made dur
   tab.press_in("Grandma", "right")
   tab.press(each("escape", "ctrl+z"))
   tab.pointer_up()
-  expect place_of(tab, "Uncle Ray") == "translate(155.6 -109)"
+  expect is_uncle_where_he_began(tab)
 }
 
 test "a drag keeps a rating that another tab revised while it was under way" {
@@ -141,7 +128,7 @@ test "Escape takes a drag back even after an arrow key" {
   tab.press("right")
   tab.press("escape")
   tab.pointer_up()
-  expect place_of(tab, "Uncle Ray") == "translate(155.6 -109)"
+  expect is_uncle_where_he_began(tab)
 }
 
 test "nothing is saved while a piece is in hand, whatever key is pressed" {
@@ -164,8 +151,7 @@ fn move_with_no_button(tab: BrowserTab, over: Str) { tab.fire_event(over, "point
 
 test "a guest doesn't follow a mouse whose release went unreported" {
   tab = open_tab("/")
-  tab.point_at(plan, 155.6, -109.0)
-  tab.pointer_down()
+  pick_up_uncle(tab)
   move_with_no_button(tab, css(".sofa"))
   expect tab.attribute("Uncle Ray", "aria-valuetext") == "55° right, 1.9 m away"
   expect winner(tab) == "The Miser’s Farewell" and tab.is_disabled("Undo")
@@ -216,7 +202,7 @@ test "a drag that's called off leaves the evening, Undo and Redo as they were" {
 
 test "a mouse that moves meanwhile doesn't call off a finger's drag" {
   tab = open_tab("/")
-  tab.finger_down(plan, 155.6, -109.0)
+  tab.finger_down(plan, uncle_ray.x, uncle_ray.y)
   tab.finger_move(plan, 200.0, 0.0)
   move_with_no_button(tab, plan)
   tab.finger_move(plan, 270.0, 0.0)
@@ -307,7 +293,7 @@ test "the name of a guest who's pointed at, focused or dragged is on top" {
   tab.resize(each(360, 1280), 800)
   expect raised_names(tab).is_empty()
   tab.focus("Grandma")
-  tab.point_at(plan, 155.6, -109.0)
+  tab.point_at(plan, uncle_ray.x, uncle_ray.y)
   expect raised_names(tab) == ["Grandma", "Uncle Ray"]
 
   // He's carried onto Aunt Bea, and loses the focus on the way.

@@ -1,6 +1,6 @@
 import test_tabs { BrowserTab, css, open_tab, role }
 import ./angles { Wedge }
-import ./pointing { click_and_pause }
+import ./pointing { carry_uncle, click_and_pause, plan, uncle_ray }
 import ./reading { numerals, put_away_line, reasons, standings, totals }
 import ./staging { example_after, open_evening, small_party, uncle_behind_sofa }
 import ./tricks { Trick }
@@ -53,9 +53,7 @@ test "a trick that falls just 10 behind is put away, and Undo brings it back" {
 test "the short list follows a drag before it's let go" {
   tab = open_short_list()
   tab.type("Weight of Surprise", "9")
-  tab.point_at(css(".plan"), 155.6, -109.0)
-  tab.pointer_down()
-  tab.point_at(css(".plan"), 197.0, 34.7)
+  carry_uncle(tab, 197.0, 34.7)
   expect tab.attribute("Uncle Ray", "aria-valuenow") == "100"
   expect totals(tab) == ["76", "74", "69", "66"] and put_away_line(tab) == olive_away
   expect standings(tab) == ["Ruled out", "Tonight’s trick", "Ruled out", "Runner-up"]
@@ -78,14 +76,14 @@ test "the plan stays under the pointer when a drag puts away a whole row of colu
   tab = open_evening(planned)
   tab.resize(1280, 1600)
   tab.click("Short list")
-  tab.scroll_by(css(".plan"), 0.0, 120.0)
-  before = tab.bounding_box(css(".plan"))
+  tab.scroll_by(plan, 0.0, 120.0)
+  before = tab.bounding_box(plan)
   expect totals(tab).size == 7
 
-  tab.point_at(css(".plan"), 197.0, 34.7)
+  tab.point_at(plan, 197.0, 34.7)
   tab.pointer_down()
-  tab.point_at(css(".plan"), 155.6, -109.0)
-  expect totals(tab).size == 4 and tab.bounding_box(css(".plan")) == before
+  tab.point_at(plan, uncle_ray.x, uncle_ray.y)
+  expect totals(tab).size == 4 and tab.bounding_box(plan) == before
 }
 
 test "the runner-up stays however far behind it is, and level tricks all stay" {

@@ -1,7 +1,7 @@
 import json
 import test_tabs { BoundingBox, BrowserTab, css, role, wait }
 import ./geometry { Point }
-import ./pointing { Pointer, on_plan, on_track, open_phone, scroll_to }
+import ./pointing { Pointer, on_plan, on_track, open_phone, plan, scroll_to, uncle_ray }
 import ./staging { full_house }
 
 with test_tabs
@@ -13,11 +13,7 @@ type Held = guest | weight
 // Takes hold of Uncle Ray or a weight, and moves it. What should stay still is given, as it was.
 fn take_hold(tab: BrowserTab, pointer: Pointer, held: Held) -> (Text, BoundingBox) {
   (still, from, to) = match held {
-    :guest => (
-      css(".plan"),
-      on_plan(tab, Point { x: 155.6, y: -109.0 }),
-      on_plan(tab, Point { x: 270.0, y: 0.0 }),
-    )
+    :guest => (plan, on_plan(tab, uncle_ray), on_plan(tab, Point { x: 270.0, y: 0.0 }))
     :weight => (
       css(".weights label:last-of-type input"),
       on_track(tab, pocket, 0.3),

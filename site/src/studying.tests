@@ -1,6 +1,7 @@
 import test_tabs { BrowserTab, css, open_tab }
 import ./angles { Bearing }
 import ./geometry
+import ./pointing { plan }
 import ./reading { ratings, reasons, winner }
 import ./staging { example_after, open_evening, uncle_behind_sofa }
 
@@ -10,9 +11,9 @@ test "dragging a handle widens the favorite's wedge over the uncle" {
   tab = open_tab("/")
   before = ratings(tab)
   expect tab.attribute("Wedge’s start", "transform") == "translate(320 -85.7)"
-  tab.point_at(css(".plan"), 320.0, -85.7)
+  tab.point_at(plan, 320.0, -85.7)
   tab.pointer_down()
-  tab.point_at(css(".plan"), 200.0, -200.0)
+  tab.point_at(plan, 200.0, -200.0)
   tab.pointer_up()
   expect tab.texts(css(".ink-0 .exposure")) == ["Shows from 45° right, clockwise to 130° right."]
   expect reasons(tab)[0] == "Uncle Ray would see the coin clipped behind your fingers."
@@ -33,7 +34,6 @@ test "narrowing a chosen wedge by the keys lets its trick back in" {
 
 test "a handle that's dragged far past the other edge waits there, until it's brought back" {
   tab = open_tab("/")
-  plan = css(".plan")
   tab.point_at(plan, 160.9, 135.0)
   tab.pointer_down()
 
@@ -54,9 +54,9 @@ test "once he has turned, a handle is drawn in the room, and read from the way h
 
   // Along the back wall, from 165° to 175°.
   expect tab.attribute("Wedge’s end", "transform") == "translate(36.2 135)"
-  tab.point_at(css(".plan"), 36.2, 135.0)
+  tab.point_at(plan, 36.2, 135.0)
   tab.pointer_down()
-  tab.point_at(css(".plan"), 11.8, 135.0)
+  tab.point_at(plan, 11.8, 135.0)
   tab.pointer_up()
   expect tab.attribute("Wedge’s end", "transform") == "translate(11.8 135)"
   expect tab.texts(css(".ink-0 .exposure")) == ["Shows from 75° right, clockwise to 140° right."]
@@ -65,14 +65,14 @@ test "once he has turned, a handle is drawn in the room, and read from the way h
 // Drags the ◆ at the end of the Miser's wedge by way of these bearings, and back to where it began.
 fn take_round(tab: BrowserTab, route: [Bearing]) {
   tab.resize(1280, 900)
-  tab.point_at(css(".plan"), 160.9, 135.0)
+  tab.point_at(plan, 160.9, 135.0)
   tab.pointer_down()
   for bearing in route {
     point = geometry.on_wall(bearing)
-    tab.point_at(css(".plan"), point.x, point.y)
+    tab.point_at(plan, point.x, point.y)
   }
 
-  tab.point_at(css(".plan"), 160.9, 135.0)
+  tab.point_at(plan, 160.9, 135.0)
   tab.pointer_up()
 }
 

@@ -1,6 +1,6 @@
 import test_tabs { BrowserTab, css }
 import ./geometry { Point }
-import ./pointing { Pointer, middle_of, on_plan, open_phone, scroll_to, scrolled }
+import ./pointing { Pointer, middle_of, on_plan, open_phone, plan, scroll_to, scrolled, uncle_ray }
 import ./reading { saved_text, standings, totals, winner }
 
 with test_tabs
@@ -13,11 +13,7 @@ test "on a phone held sideways, a swipe on the floor scrolls, and a drag of a gu
   expect scrolled(tab) > 275.0 and tab.is_disabled("Undo")
 
   scroll_to(tab, 175.0)
-  Pointer.finger.drag(
-    tab,
-    on_plan(tab, Point { x: 155.6, y: -109.0 }),
-    on_plan(tab, Point { x: 187.1, y: 33.0 }),
-  )
+  Pointer.finger.drag(tab, on_plan(tab, uncle_ray), on_plan(tab, Point { x: 187.1, y: 33.0 }))
   expect scrolled(tab) == 175.0 and tab.attribute("Uncle Ray", "aria-valuenow") == "100"
   expect standings(tab)[0] == "Ruled out"
   expect winner(tab) == "The Restless Queen" and totals(tab)[1] == "70"
@@ -59,7 +55,7 @@ test "a swipe that begins on a piece drags it, whichever way it sets off, and do
   set_time_limit(120s)
   tab = open_phone(667, 331)
   (piece, point) = each(
-    ("Uncle Ray", Point { x: 155.6, y: -109.0 }),
+    ("Uncle Ray", uncle_ray),
     ("Wedge’s start", Point { x: 320.0, y: -85.7 }),
     ("Your facing", Point { x: 0.0, y: 0.0 }),
     ("Your facing", Point { x: 0.0, y: -66.0 }),
@@ -75,12 +71,12 @@ test "a swipe that begins on a piece drags it, whichever way it sets off, and do
 
 test "a second finger neither scrolls the page nor calls off the first's drag" {
   tab = open_phone(390, 800)
-  tab.finger_down(css(".plan"), 155.6, -109.0)
-  place = each(css(".plan"), css(".caption"))
+  tab.finger_down(plan, uncle_ray.x, uncle_ray.y)
+  place = each(plan, css(".caption"))
   tab.finger_down(place, 100.0, 10.0, finger: 2)
   tab.finger_move(place, 100.0, -200.0, finger: 2)
   tab.finger_up(finger: 2)
-  tab.finger_move(css(".plan"), 270.0, 0.0)
+  tab.finger_move(plan, 270.0, 0.0)
   tab.finger_up()
   expect scrolled(tab) == 0.0 and tab.attribute("Uncle Ray", "aria-valuenow") == "90"
 }
@@ -88,7 +84,7 @@ test "a second finger neither scrolls the page nor calls off the first's drag" {
 test "a finger on a guest's name drags the guest, and doesn't scroll" {
   tab = open_phone(390, 800)
   name = middle_of(tab, css(".guest text", text: "Uncle Ray"))
-  (from, to) = (on_plan(tab, geometry.along(55, 190.0)), on_plan(tab, geometry.along(100, 190.0)))
+  (from, to) = (on_plan(tab, uncle_ray), on_plan(tab, geometry.along(100, 190.0)))
   Pointer.finger.drag(tab, name, Point { x: name.x + to.x - from.x, y: name.y + to.y - from.y })
   expect saved_text(tab).contains(`"name":"Uncle Ray","spot":{"bearing":100,"distance":190}`)
   expect scrolled(tab) == 0.0 and winner(tab) == "The Restless Queen" and totals(tab)[1] == "70"
