@@ -35,29 +35,29 @@ MISTAKES = [
             "editor.tests", "a wedge of no width is safe from every side"),
     Mistake("a guest jumps to the pointer", "dragging.stet",
             "@origin.y + to.y - from.y", "to.y",
-            "room.tests", "a guest who's held by the shoulder"),
+            "dragging.tests", "a guest who's held by the shoulder"),
     Mistake("the advice names a third trick that's ruled out", "judging.stet",
             "weights), at => not entries[at].is_ruled_out())", "weights), _ => true)",
             "verdict.tests", "the third trick that the sentence names"),
     Mistake("a guest jumps sideways to the pointer", "dragging.stet",
             "@origin.x + to.x - from.x", "to.x",
-            "room.tests", "a guest who's held by the shoulder"),
+            "dragging.tests", "a guest who's held by the shoulder"),
     Mistake("Down takes a guest farther", "arrow_keys.stet",
             "(0, -size)", "(0, size)",
-            "room.tests", "Down brings a guest nearer"),
+            "arrow_keys.tests", "Down brings a guest nearer"),
     Mistake("Redo has the wrong keys", "app.stet",
             "mod+shift+z", "mod+shift+q",
-            "room.tests", "Down brings a guest nearer"),
+            "arrow_keys.tests", "Down brings a guest nearer"),
     Mistake("no change is a step to undo", "party.stet",
             "if before != @saved.value { @history.record(before) }", "@history.record(before)",
-            "room.tests", "Down brings a guest nearer"),
+            "arrow_keys.tests", "Down brings a guest nearer"),
     Mistake("Undo leaves a drag under way", "app.stet",
             "  holding.cancel()\n  match", "  match",
-            "room.tests", "a drag that's called off"),
+            "dragging.tests", "a drag that's called off"),
     Mistake("a drag is saved before it's let go", "party.stet",
             "@saved.change(it => it.adjust(step))",
             "var was = copy @current\n  was.adjust(step)\n  @saved.set(was)",
-            "room.tests", "a drag that's called off"),
+            "dragging.tests", "a drag that's called off"),
     Mistake("a guest's own name counts as taken", "evening.stet",
             "problem(name, @guest_names(except: id))", "problem(name, @guest_names(except: -id))",
             "guest_list.tests", "a guest's own name can be respelled"),
@@ -79,11 +79,11 @@ MISTAKES = [
             "columns.tests", "each safe trick says how far"),
     Mistake("a ring is drawn beside its wedge", "wedges.stet",
             "<Sector wedge={wedge}", "<Sector wedge={Wedge { ..wedge, start: wedge.end() }}",
-            "room.tests", "a wedge is drawn between its two edges"),
+            "wedges.tests", "a wedge is drawn between its two edges"),
     Mistake("hatching is drawn beside its wedge", "wedges.stet",
             "wedge={wedge} inner={radius}",
             "wedge={Wedge { ..wedge, start: wedge.end() }} inner={radius}",
-            "room.tests", "a wedge is drawn between its two edges"),
+            "wedges.tests", "a wedge is drawn between its two edges"),
     Mistake("the form previews the saved wedge", "wedge_fields.stet",
             "wedge={trick.wedge.", "wedge={party.current.tricks[position].wedge.",
             "editor.tests", "the form tries a wedge on the guests"),

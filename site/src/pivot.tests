@@ -4,22 +4,6 @@ import ./reading { ratings, stance, standings, totals }
 
 with test_tabs
 
-test "Left and Right turn him by 5°, or 1° with Shift, as far as the limit" {
-  tab = open_tab("/")
-  for pressed in ["up", "down", "ctrl+left"] { tab.press_in("Your facing", pressed) }
-  expect stance(tab) == "Facing the hearth" and tab.is_disabled("Undo")
-  for pressed in ["left", "left", "shift+right"] { tab.press(pressed) }
-  expect stance(tab) == "Facing 9° left of the hearth"
-  for _ in 0..16 { tab.press("right") }
-  expect stance(tab) == "Facing 60° right of the hearth"
-  expect tab.attribute("Your facing", "aria-valuetext") == stance(tab)
-
-  // A press that can't turn him is no step to undo.
-  tab.click("Undo")
-  tab.reload()
-  expect stance(tab) == "Facing 56° right of the hearth"
-}
-
 test "he faces where his figure or its arrow is dragged, and that's one step to undo" {
   tab = open_tab("/")
   before = (ratings(tab), totals(tab), tab.attribute("Uncle Ray", "transform"))
@@ -88,14 +72,6 @@ test "on a phone a finger turns him, unless the touch is interrupted" {
   expect stance(tab) == "Facing 45° left of the hearth"
   tab.cancel_touch()
   expect stance(tab) == "Facing 45° right of the hearth"
-}
-
-test "the keys don't turn a ◆ out of the hand that holds it" {
-  tab = open_tab("/")
-  tab.hover("Wedge’s start")
-  tab.pointer_down()
-  tab.press_in("Your facing", "left")
-  expect stance(tab) == "Facing the hearth"
 }
 
 test "taken out and back to his middle, his arrow leaves him turned, and his figure doesn't" {
