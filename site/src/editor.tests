@@ -1,6 +1,7 @@
 import test_tabs { css, open_tab, role }
 import ./pointing { click_and_pause }
 import ./reading { reasons, standings, totals, winner }
+import ./staging { edit_save }
 import ./writing { add_trick, begin_trick, revise, tear_out }
 
 with test_tabs
@@ -139,4 +140,70 @@ test "Escape and a reload ask first, just when some part of the entry has been c
     tab.reload()
     expect tab.browser_messages().has("Leave site?") == (control != "")
   }
+}
+
+test "notices of tricks that were torn out don't cover the next form's Save" {
+  tab = open_tab("/")
+  for name in ["The Miser’s Farewell", "The Restless Queen"] {
+    tear_out(tab, name)
+    expect tab.is_visible("{name} was torn out of the book. Undo brings it back.")
+  }
+
+  click_and_pause(tab, "Revise The Wedded Rings")
+
+  // Measuring moves the test to Chromium, where a click fails if its button is covered.
+  expect tab.bounding_box("Save").y < 800.0
+  tab.type("Rating for Surprise", "1")
+  click_and_pause(tab, "Save")
+  expect totals(tab) == ["41", "57", "63"]
+}
+
+test "saving a revision puts back a trick that another tab tore out meanwhile" {
+  (first, second) = (open_tab("/"), open_tab("/"))
+  click_and_pause(first, "Revise The Restless Queen")
+  first.type("Rating for Surprise", "5")
+  tear_out(second, "The Restless Queen")
+  second.type("Weight of Pocket space", "4")
+  click_and_pause(first, "Save")
+  expect totals(first) == ["77", "66", "58", "67", "82"] and totals(second) == totals(first)
+}
+
+test "a form that was left open doesn't write over what another tab has revised" {
+  (first, second) = (open_tab("/"), open_tab("/"))
+  click_and_pause(first, "Revise The Restless Queen")
+  first.type("Rating for Pocket space", "5")
+  notice = "This entry was changed in another tab, so Save adds yours as a new one."
+  expect not first.is_visible(notice) and first.is_visible("Tear it out")
+  revise(second, "The Restless Queen", "Rating for Surprise", "1")
+  expect first.is_visible(notice) and not first.is_visible("Tear it out")
+  click_and_pause(first, "Save")
+  expect totals(second) == ["72", "46", "65", "57", "63"]
+
+  // His own version isn't lost either.
+  first.type("Name", "The Queen Again")
+  click_and_pause(first, "Save")
+  expect totals(second) == ["72", "46", "65", "57", "63", "73"]
+}
+
+test "a form that was left open doesn't write over a new trick that has been given its id" {
+  (first, second) = (open_tab("/"), open_tab("/"))
+  add_trick(second, "One")
+  click_and_pause(first, "Revise One")
+  second.click("Undo")
+  add_trick(second, "Two")
+  click_and_pause(first, "Save")
+  expect second.texts(css(".entry h3"))[5..] == ["Two", "One"]
+}
+
+test "a form isn't dropped because of a change that its tab slept through" {
+  tab = open_tab("/")
+  add_trick(tab, "One")
+  (opener, button) =
+    each(("Add a trick", "Save"), ("Revise One", "Save"), ("Revise One", "Tear it out"))
+  click_and_pause(tab, opener)
+  tab.type("Name", "Two")
+  tab.type("The effect", "It hides.")
+  edit_save(tab, `"One"`, `"Two"`, is_heard: false)
+  tab.click(button)
+  expect tab.count(role(:alert)) == 1 and tab.value("The effect") == "It hides."
 }

@@ -1,8 +1,8 @@
 import test_tabs { BrowserTab, css, open_blank_tab, open_tab, role }
-import ./pointing { click_and_pause }
-import ./reading { reasons, saved_text, totals, winner }
+import ./pointing { click_and_pause, pick_up_uncle, plan }
+import ./reading { reasons, saved_text, totals, weights, winner }
 import ./staging { edit_save, example_after, open_evening }
-import ./writing { add_trick, revise, tear_out }
+import ./writing { add_trick, tear_out }
 
 with test_tabs
 
@@ -98,41 +98,94 @@ test "the page still works when nothing can be saved" {
   expect totals(tab) == ["62", "64", "55", "53", "61"]
 }
 
-test "saving a revision puts back a trick that another tab tore out meanwhile" {
-  (first, second) = (open_tab("/"), open_tab("/"))
-  click_and_pause(first, "Revise The Restless Queen")
-  first.type("Rating for Surprise", "5")
-  tear_out(second, "The Restless Queen")
-  second.type("Weight of Pocket space", "4")
-  click_and_pause(first, "Save")
-  expect totals(first) == ["77", "66", "58", "67", "82"] and totals(second) == totals(first)
+test "Undo brings back a trick that was torn out, and Redo takes it away again" {
+  tab = open_tab("/")
+  expect tab.is_disabled("Undo") and tab.is_disabled("Redo")
+  tear_out(tab, "The Restless Queen")
+  tab.press("ctrl+z")
+  expect totals(tab) == ["72", "70", "65", "57", "63"]
+  tab.click("Redo")
+  tab.reload()
+  expect totals(tab) == ["72", "65", "57", "63"]
 }
 
-test "a form that was left open doesn't write over what another tab has revised" {
-  (first, second) = (open_tab("/"), open_tab("/"))
-  click_and_pause(first, "Revise The Restless Queen")
-  first.type("Rating for Pocket space", "5")
-  notice = "This entry was changed in another tab, so Save adds yours as a new one."
-  expect not first.is_visible(notice) and first.is_visible("Tear it out")
-  revise(second, "The Restless Queen", "Rating for Surprise", "1")
-  expect first.is_visible(notice) and not first.is_visible("Tear it out")
-  click_and_pause(first, "Save")
-  expect totals(second) == ["72", "46", "65", "57", "63"]
-
-  // His own version isn't lost either.
-  first.type("Name", "The Queen Again")
-  click_and_pause(first, "Save")
-  expect totals(second) == ["72", "46", "65", "57", "63", "73"]
+test "each whole slide is one step to undo" {
+  tab = open_tab("/")
+  tab.type("Weight of Surprise", "7")
+  tab.point_at("Weight of Surprise", 190.0, 10.0)
+  tab.pointer_down()
+  for x in [140.0, 80.0, 2.0] { tab.point_at("Weight of Surprise", x, 10.0) }
+  tab.pointer_up()
+  expect tab.value("Weight of Surprise") == "0"
+  tab.click("Undo")
+  expect tab.value("Weight of Surprise") == "7"
 }
 
-test "a form that was left open doesn't write over a new trick that has been given its id" {
+test "a slide that ends where it began is no step to undo, and leaves Redo" {
+  tab = open_tab("/")
+  tab.click("Try that weight")
+  tab.click("Undo")
+  slider = "Weight of Reliability"
+  middle = tab.bounding_box(slider).width / 2.0
+  tab.point_at(slider, middle, 10.0)
+  tab.pointer_down()
+  tab.point_at(slider, 2.0, 10.0)
+  expect tab.value(slider) == "0"
+  tab.point_at(slider, middle, 10.0)
+  tab.pointer_up()
+  expect tab.is_disabled("Undo") and tab.is_enabled("Redo")
+
+  // Nor does it get mixed up with the next change.
+  tab.press_in("Uncle Ray", "left")
+  tab.click("Undo")
+  expect tab.is_disabled("Undo")
+}
+
+test "a whole drag is one step to undo, and a press that goes nowhere is none" {
+  tab = open_tab("/")
+  tab.click("Uncle Ray")
+  expect tab.is_disabled("Undo")
+  pick_up_uncle(tab)
+  for y in [-150.0, -30.0, 20.0] { tab.point_at(plan, 270.0, y) }
+  tab.pointer_up()
+  expect winner(tab) == "The Restless Queen"
+  tab.click("Undo")
+  expect winner(tab) == "The Miser’s Farewell" and tab.is_disabled("Undo")
+}
+
+test "restoring the example asks first, and can be undone" {
+  tab = open_tab("/")
+  tab.type("Weight of Surprise", "1")
+  tab.click("Restore the example")
+  tab.click("Cancel")
+  expect tab.value("Weight of Surprise") == "1"
+  tab.click("Restore the example")
+  tab.click("Restore")
+  expect tab.value("Weight of Surprise") == "8"
+  tab.click("Undo")
+  expect tab.value("Weight of Surprise") == "1"
+}
+
+test "a trick with a guest's name outlasts a reload, while Undo and Redo don't" {
+  tab = open_tab("/")
+  tab.resize(1280, 900)
+  add_trick(tab, "Grandma")
+  expect tab.texts(css(".entry.ink-5 :is(h3, .spare, .total)"))
+    == ["Grandma", "Little Ivy is 40° from seeing it.", "54"]
+  tab.click("Try that weight")
+  tab.click("Undo")
+  expect tab.is_enabled("Undo") and tab.is_enabled("Redo")
+  tab.reload()
+  expect tab.is_disabled("Undo") and tab.is_disabled("Redo")
+  expect totals(tab) == ["72", "70", "65", "57", "63", "54"]
+}
+
+test "Undo can't erase another tab's work" {
   (first, second) = (open_tab("/"), open_tab("/"))
-  add_trick(second, "One")
-  click_and_pause(first, "Revise One")
-  second.click("Undo")
-  add_trick(second, "Two")
-  click_and_pause(first, "Save")
-  expect second.texts(css(".entry h3"))[5..] == ["Two", "One"]
+  first.type("Weight of Surprise", "1")
+  expect first.is_enabled("Undo")
+  second.type("Weight of Reliability", "1")
+  expect first.is_disabled("Undo") and weights(first) == ["× 1", "× 1", "× 2", "× 3"]
 }
 
 test "Undo doesn't erase a change that another tab made while this one was asleep" {
@@ -169,31 +222,4 @@ test "nothing that a tab does on waking loses a change that it slept through" {
     carry_out(tab, doing, number)
     expect saved_text(tab).contains("Nan")
   }
-}
-
-test "a form isn't dropped because of a change that its tab slept through" {
-  tab = open_tab("/")
-  add_trick(tab, "One")
-  (opener, button) =
-    each(("Add a trick", "Save"), ("Revise One", "Save"), ("Revise One", "Tear it out"))
-  click_and_pause(tab, opener)
-  tab.type("Name", "Two")
-  tab.type("The effect", "It hides.")
-  edit_save(tab, `"One"`, `"Two"`, is_heard: false)
-  tab.click(button)
-  expect tab.count(role(:alert)) == 1 and tab.value("The effect") == "It hides."
-}
-
-test "a trick with a guest's name outlasts a reload, while Undo and Redo don't" {
-  tab = open_tab("/")
-  tab.resize(1280, 900)
-  add_trick(tab, "Grandma")
-  expect tab.texts(css(".entry.ink-5 :is(h3, .spare, .total)"))
-    == ["Grandma", "Little Ivy is 40° from seeing it.", "54"]
-  tab.click("Try that weight")
-  tab.click("Undo")
-  expect tab.is_enabled("Undo") and tab.is_enabled("Redo")
-  tab.reload()
-  expect tab.is_disabled("Undo") and tab.is_disabled("Redo")
-  expect totals(tab) == ["72", "70", "65", "57", "63", "54"]
 }

@@ -1,9 +1,7 @@
 import test_tabs { BrowserTab, css, open_tab, role }
-import ./angles { Wedge }
-import ./pointing { carry_uncle, click_and_pause, plan, uncle_ray }
+import ./pointing { carry_uncle, click_and_pause }
 import ./reading { numerals, put_away_line, reasons, standings, totals }
-import ./staging { example_after, open_evening, small_party, uncle_behind_sofa }
-import ./tricks { Trick }
+import ./staging { open_evening, small_party }
 import ./writing { add_trick, revise, tear_out }
 
 with test_tabs
@@ -60,30 +58,6 @@ test "the short list follows a drag before it's let go" {
 
   tab.press("escape")
   expect put_away_line(tab) == olive_and_prophecy_away
-}
-
-test "the plan stays under the pointer when a drag puts away a whole row of columns" {
-  set_time_limit(120s)
-  var planned = example_after([uncle_behind_sofa])
-  for name in ["Six", "Seven", "Eight"] {
-    planned.apply(:add_trick(Trick {
-      ..planned.tricks[3],
-      name,
-      wedge: Wedge { start: 95, width: 10 },
-    }))
-  }
-
-  tab = open_evening(planned)
-  tab.resize(1280, 1600)
-  tab.click("Short list")
-  tab.scroll_by(plan, 0.0, 120.0)
-  before = tab.bounding_box(plan)
-  expect totals(tab).size == 7
-
-  tab.point_at(plan, 197.0, 34.7)
-  tab.pointer_down()
-  tab.point_at(plan, uncle_ray.x, uncle_ray.y)
-  expect totals(tab).size == 4 and tab.bounding_box(plan) == before
 }
 
 test "the runner-up stays however far behind it is, and level tricks all stay" {

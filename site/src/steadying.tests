@@ -1,8 +1,11 @@
 import json
 import test_tabs { BoundingBox, BrowserTab, css, role, wait }
+import ./angles { Wedge }
 import ./geometry { Point }
 import ./pointing { Pointer, on_plan, on_track, open_phone, plan, scroll_to, uncle_ray }
-import ./staging { full_house }
+import ./reading { totals }
+import ./staging { example_after, full_house, open_evening, uncle_behind_sofa }
+import ./tricks { Trick }
 
 with test_tabs
 
@@ -61,4 +64,28 @@ test "what's held stays still, whatever else happens, and the page is free once 
   scroll_to(tab, 9000.0)
   footer = tab.bounding_box(css("footer"))
   expect 840.0 < footer.y + footer.height < 860.0
+}
+
+test "the plan stays under the pointer when a drag puts away a whole row of columns" {
+  set_time_limit(120s)
+  var planned = example_after([uncle_behind_sofa])
+  for name in ["Six", "Seven", "Eight"] {
+    planned.apply(:add_trick(Trick {
+      ..planned.tricks[3],
+      name,
+      wedge: Wedge { start: 95, width: 10 },
+    }))
+  }
+
+  tab = open_evening(planned)
+  tab.resize(1280, 1600)
+  tab.click("Short list")
+  tab.scroll_by(plan, 0.0, 120.0)
+  before = tab.bounding_box(plan)
+  expect totals(tab).size == 7
+
+  tab.point_at(plan, 197.0, 34.7)
+  tab.pointer_down()
+  tab.point_at(plan, uncle_ray.x, uncle_ray.y)
+  expect totals(tab).size == 4 and tab.bounding_box(plan) == before
 }

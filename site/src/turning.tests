@@ -1,5 +1,5 @@
 import test_tabs { BrowserTab, css, open_tab, role }
-import ./pointing { plan }
+import ./pointing { carry_uncle }
 import ./reading { reasons, saved_text, stance, standings, winner }
 import ./staging { edit_save, miser, open_evening, prophecy, small_party }
 import ./writing { revise }
@@ -119,12 +119,7 @@ test "a turn that was offered before a save that the tab slept through is offere
 
 test "a turn that's offered during a drag can't be taken until it's over" {
   tab = open_tab("/")
-
-  // In a shorter window, focusing the button would scroll the plan from under the pointer.
-  tab.resize(1280, 1400)
-  tab.hover("Uncle Ray")
-  tab.pointer_down()
-  tab.point_at(plan, 270.0, 0.0)
+  carry_uncle(tab, 270.0, 0.0)
   tab.press_in(css(".entry.ink-0 .try-turn"), "enter")
   expect stance(tab) == "Facing the hearth"
   tab.pointer_up()
