@@ -4,6 +4,7 @@ import widgets/dialog
 import widgets/shortcuts
 import widgets/toasts
 import widgets/tooltips
+import ./advising
 import ./columns { Columns }
 import ./editor { Editor }
 import ./holding
@@ -12,7 +13,6 @@ import ./room { Room }
 import ./sliders { Sliders }
 import ./steadying
 import ./verdict { Verdict }
-import ./wording
 
 // Only a trick's form, Undo, Redo and restoring the example can alter a rating. A handler that uses
 // none of those, even one that's added later, can only change the evening by party.save_adjustment.
@@ -28,7 +28,7 @@ claim never uses party.slide except [Sliders]
 
 claim before party.make(step) {
   if step is :reweigh(change) {
-    any wording.advice(_) returned given { given?.change == change }
+    any advising.advice(_) returned given { given?.change == change }
   }
 }
 

@@ -1,4 +1,5 @@
 // The winner, and under it the change of weight or the turn that would put another trick ahead.
+import ./advising
 import ./engravings { Engraving }
 import ./party
 import ./pivot { TryTurn }
@@ -47,7 +48,7 @@ view NoWinner() {
 }
 
 view Advice() {
-  advice = wording.advice(party.current) else return
+  advice = advising.advice(party.current) else return
 
   <p class="advice">{advice.sentence}</p>
   if advice.change is some(change) {
