@@ -82,21 +82,6 @@ pub fn Evening.apply(edit self, step: Step) {
   // Whatever was saved, no step ends in "Something went wrong".
   claim never panics
 
-  // Nothing that's done to the weights, his facing or the guests touches a trick, or its ratings.
-  claim if step is :reweigh(_)
-      | :face(_)
-      | :invite(_, _)
-      | :move_guest(_, _)
-      | :rename_guest(_, _)
-      | :remove_guest(_) {
-    @tricks == old @tricks
-  }
-
-  // Nor does adjusting a wedge alter any ratings.
-  claim if step is :set_wedge(_, _) {
-    @tricks.map(trick => trick.ratings) == (old @tricks).map(trick => trick.ratings)
-  }
-
   // He never loses a trick, or a version of one, that he hasn't seen.
   claim if step is :revise_trick(seen, _) | :remove_trick(seen) {
     every trick in old @tricks { trick == seen or @tricks.has(trick) }
@@ -144,9 +129,14 @@ pub fn Evening.apply(edit self, step: Step) {
   }
 }
 
+// This is `apply` for every step but those of a trick's form.
 pub fn Evening.adjust(edit self, step: Step) {
   proved require step.is_adjustment()
+
+  // No change to the weights, the guests, a wedge or his facing ever alters a rating.
   claim keeps_ratings(old self, self)
+
+  // Otherwise it does just what `apply` does.
   claim @weights == weights_after(old self, step)
   claim @facing == facing_after(old self, step)
   claim @guests == guests_after(old self, step)
