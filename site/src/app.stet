@@ -10,9 +10,9 @@ import ./editor { Editor }
 import ./holding
 import ./party
 import ./room { Room }
-import ./sliders { Sliders }
 import ./steadying
 import ./verdict { Verdict }
+import ./weight_panel { WeightPanel }
 
 // Only a trick's form, Undo, Redo and restoring the example can alter a rating. A handler that uses
 // none of those, even one that's added later, can only change the evening by party.save_adjustment.
@@ -24,7 +24,7 @@ claim never uses party.write_in_book except [editor.TrickForm]
 claim never uses History.record except [party.remember]
 
 // Apart from the sliders, the only change of weight that's made is the one that the advice gave.
-claim never uses party.slide except [Sliders]
+claim never uses party.slide except [WeightPanel]
 
 claim before party.make(step) {
   if step is :reweigh(change) {
@@ -82,7 +82,7 @@ view Page() {
       </p>
     }
     <div class="desk" style.margin-top="{steadying.slack}px">
-      <Sliders/>
+      <WeightPanel/>
       <Room/>
       <Verdict/>
     </div>

@@ -14,7 +14,7 @@ import ./wording
 var is_short = false
 
 pub view Columns() {
-  live put_away = shortlist.put_away(party.columns, @is_short)
+  live put_away = shortlist.put_away(party.placings, @is_short)
   live is_full = party.entries.size >= evening.max_tricks
 
   <section class="book" aria-labelledby="book-title">
@@ -34,7 +34,7 @@ pub view Columns() {
       <p class="aside blank-page">"These pages are waiting for your first trick."</p>
     }
     <div class="entries" tabindex="-1">
-      for position, placing in party.columns key placing.entry.trick.id {
+      for position, placing in party.placings key placing.entry.trick.id {
         if @put_away.has(position) { continue }
         <Column placing={placing} position={position}/>
       }

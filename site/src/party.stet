@@ -25,7 +25,7 @@ var trial: Drag? = none
 
 pub live current = with_trial(@saved.value, @trial)
 pub live entries = @current.entries()
-pub live columns = placings.of(@current)
+pub live placings = placings.of(@current)
 pub live verdict = judging.decide(@entries)
 pub live favorite = judging.favorite(@entries)
 

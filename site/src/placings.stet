@@ -92,11 +92,11 @@ pub proof fn a_turn_keeps_its_promise(evening: Evening, at: Size, turn: Turn, tr
 }
 
 // The ruled-out trick that a turn would make tonight's, and that turn.
-pub fn rescue(columns: [Placing]) -> (Size, Turn)? {
-  totals = columns.map(column => column.entry.total)
-  at = try judging.best(totals, it => columns[it].remedy is not :hopeless)
-  :turn(turn) = columns[at].remedy else return none
-  if columns[at].entry.is_ruled_out() { (at, turn) } else { none }
+pub fn rescue(placings: [Placing]) -> (Size, Turn)? {
+  totals = placings.map(placing => placing.entry.total)
+  at = try judging.best(totals, it => placings[it].remedy is not :hopeless)
+  :turn(turn) = placings[at].remedy else return none
+  if placings[at].entry.is_ruled_out() { (at, turn) } else { none }
 }
 
 // It's ruled out, some turn would hide it, and it would be ahead of the winner, if there is one.

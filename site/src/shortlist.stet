@@ -7,23 +7,23 @@ const far_behind = 10
 
 // Their positions in the book. A ruled-out trick is never among them, since it has to stay visible
 // with its reason.
-pub fn put_away(columns: [Placing], is_on: Bool) -> List<Size> {
-  claim every position in result { position < columns.size }
+pub fn put_away(placed: [Placing], is_on: Bool) -> List<Size> {
+  claim every position in result { position < placed.size }
   claim every at in 1..result.size { result[at - 1] < result[at] }
-  claim every at, column in columns {
+  claim every at, placing in placed {
     result.has(at)
       == (is_on
-        and column.standing == :safe
-        and columns.first_where(other => other.standing == :winner) is some(winner)
-        and winner.entry.total - column.entry.total >= far_behind)
+        and placing.standing == :safe
+        and placed.first_where(other => other.standing == :winner) is some(winner)
+        and winner.entry.total - placing.entry.total >= far_behind)
   }
 
   if not is_on { return [] }
-  winner = columns.first_where(column => column.standing == :winner) else return []
+  winner = placed.first_where(placing => placing.standing == :winner) else return []
 
   var positions = List<Size>()
-  for position, column in columns {
-    if column.standing == :safe and winner.entry.total - column.entry.total >= far_behind {
+  for position, placing in placed {
+    if placing.standing == :safe and winner.entry.total - placing.entry.total >= far_behind {
       positions.push(position)
     }
   }
@@ -42,8 +42,8 @@ pub proof fn just_the_far_behind_are_put_away(evening: Evening, is_on: Bool, at:
       and not entries[at].is_ruled_out()
       and entries[at].total + 10 <= entries[winner].total)
 
-  spec columns = placings.of(evening)
-  prove every other, column in columns { column.entry == entries[other] }
+  spec placed = placings.of(evening)
+  prove every other, placing in placed { placing.entry == entries[other] }
 }
 
 // He'd be misled if he lost sight of either of the two that he's choosing between, or of a trick
@@ -57,12 +57,12 @@ pub proof fn nothing_that_he_needs_is_put_away(
   require put_away(placings.of(evening), is_on).has(gone)
   require kept < evening.tricks.size and not put_away(placings.of(evening), is_on).has(kept)
 
-  spec columns = placings.of(evening)
-  claim columns[gone].standing.label != "Tonight’s trick"
-  claim columns[gone].standing.label != "Runner-up"
+  spec placed = placings.of(evening)
+  claim placed[gone].standing.label != "Tonight’s trick"
+  claim placed[gone].standing.label != "Runner-up"
   claim every guest in evening.guests {
     not judging.can_see(guest, evening.tricks[gone], evening.facing)
   }
 
-  claim columns[kept].standing == :ruled_out or judging.outranks(evening.entries(), kept, gone)
+  claim placed[kept].standing == :ruled_out or judging.outranks(evening.entries(), kept, gone)
 }

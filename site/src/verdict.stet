@@ -30,7 +30,7 @@ view Winner(position: Size) {
   if party.verdict is :contested(_, runner_up) {
     <p class="aside margin">{wording.margin(winner, party.entries[runner_up])}</p>
   }
-  if party.columns[position].clearance is some(clearance) and clearance.is_close() {
+  if party.placings[position].clearance is some(clearance) and clearance.is_close() {
     <p class="close-call">{wording.room_to_spare(clearance)}</p>
   }
 }
@@ -67,7 +67,7 @@ view FallenFavorite() {
 }
 
 view Rescue() {
-  (at, turn) = placings.rescue(party.columns) else return
+  (at, turn) = placings.rescue(party.placings) else return
 
   <p class="rescue">{wording.rescue(party.entries[at].trick.name, turn)}</p>
   <TryTurn turn={turn}/>

@@ -44,15 +44,15 @@ test "room and turns are what a plain model gives, word for word" (
       }))
     }
 
-    columns = placings.of(party)
+    placed = placings.of(party)
     var said = List<Text>()
-    for column in columns {
-      if column.clearance is some(clearance) { said.push(room_to_spare(clearance)) }
-      if way_out(column.remedy) is some(sentence) { said.push(sentence) }
+    for placing in placed {
+      if placing.clearance is some(clearance) { said.push(room_to_spare(clearance)) }
+      if way_out(placing.remedy) is some(sentence) { said.push(sentence) }
     }
 
     expect said == Model(party).leeway()
-    expect placings.rescue(columns).map(((at, turn)) => rescue(party.tricks[at].name, turn))
+    expect placings.rescue(placed).map(((at, turn)) => rescue(party.tricks[at].name, turn))
       == Model(party).rescue()
   }
 }

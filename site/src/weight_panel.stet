@@ -12,7 +12,7 @@ table question(criterion: Criterion) -> Str {
   :pocket      => "Will you carry it through dinner?"
 }
 
-pub view Sliders() {
+pub view WeightPanel() {
   <section class="weights" aria-labelledby="weights-title">
     <h2 id="weights-title" class="caps ruled">"What matters tonight"</h2>
     for criterion in Criterion.all {
