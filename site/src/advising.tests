@@ -5,13 +5,13 @@ import ./tricks { Trick }
 
 // The example's first few tricks with other ratings, under even weights, in an empty room.
 fn advice_for(rows: [(Rating, Rating)]) -> Text? {
-  var party = Evening(Weights { surprise: 5, reliability: 5, reset: 5, pocket: 5 })
+  var planned = Evening(Weights { surprise: 5, reliability: 5, reset: 5, pocket: 5 })
   for at, (surprise, reliability) in rows {
     ratings = Ratings { surprise, reliability, reset: 3, pocket: 3 }
-    party.apply(:add_trick(Trick { ..example.party().tricks[at], ratings }))
+    planned.apply(:add_trick(Trick { ..example.evening().tricks[at], ratings }))
   }
 
-  advice(party)?.sentence
+  advice(planned)?.sentence
 }
 
 test "the advice names the change, and the totals that it would give" {
@@ -39,14 +39,14 @@ test "the advice is what a plain model gives, word for word" (
   stars: [[Middling; 4]; 5],
   weights: Weights,
 ) {
-  var party = example.party()
+  var planned = example.evening()
   for at, row in stars {
     ratings = Ratings { surprise: row[0], reliability: row[1], reset: row[2], pocket: row[3] }
-    party.apply(:revise_trick(party.tricks[at], Trick { ..party.tricks[at], ratings }))
+    planned.apply(:revise_trick(planned.tricks[at], Trick { ..planned.tricks[at], ratings }))
   }
 
   for criterion in Criterion.all {
-    party.apply(:reweigh(Reweighting { criterion, weight: weights.get(criterion) }))
-    expect advice(party)?.sentence == Model(party).advice()
+    planned.apply(:reweigh(Reweighting { criterion, weight: weights.get(criterion) }))
+    expect advice(planned)?.sentence == Model(planned).advice()
   }
 }

@@ -11,7 +11,7 @@ type Actions = List<Action> where it.size <= 8
 test "the page agrees with a plain model, whatever he does" (starts_short: Bool, actions: Actions) {
   set_time_limit(120s)
   tab = open_tab("/")
-  var plain = Model(example.party())
+  var plain = Model(example.evening())
   if starts_short { plain.act(tab, :flip_short_list) }
   for action in actions {
     plain.act(tab, action)

@@ -1,12 +1,12 @@
-// The party that a first visit finds. One trick is already ruled out, and Uncle Ray is a few steps
-// from spoiling the favorite.
+// The evening that a first visit finds. One trick is already ruled out, and Uncle Ray is a few
+// steps from spoiling the favorite.
 import ./angles { Wedge }
 import ./evening { Evening }
 import ./guests { Spot }
 import ./scoring { Ratings, Weights }
 import ./tricks { Trick }
 
-pub fn party() -> Evening {
+pub fn evening() -> Evening {
   var planned = Evening(Weights { surprise: 8, reliability: 5, reset: 2, pocket: 3 })
   for trick in book { planned.apply(:add_trick(trick)) }
   for (name, spot) in family { planned.apply(:invite(name, spot)) }

@@ -47,17 +47,17 @@ pub type Model {
   is_short: Bool = false,
 }
 
-pub fn Model.new(party: Evening) -> Model {
-  tricks = party.tricks.map(trick => {
+pub fn Model.new(planned: Evening) -> Model {
+  tricks = planned.tricks.map(trick => {
     rated = trick.ratings
     ratings: List<Int> = [rated.surprise, rated.reliability, rated.reset, rated.pocket]
     ModelTrick { name: trick.name, ratings, start: trick.wedge.start, width: trick.wedge.width }
   })
 
-  guests = party.guests.map(guest => ModelGuest { name: guest.name, bearing: guest.spot.bearing })
-  slid = party.weights
+  guests = planned.guests.map(guest => ModelGuest { name: guest.name, bearing: guest.spot.bearing })
+  slid = planned.weights
   weights: List<Int> = [slid.surprise, slid.reliability, slid.reset, slid.pocket]
-  Model { tricks, guests, weights, facing: party.facing }
+  Model { tricks, guests, weights, facing: planned.facing }
 }
 
 // Does the same thing on the page and in the model.

@@ -11,7 +11,7 @@ import ./turning { Turn }
 type Drag = Step where it is :face(_) | :move_guest(_, _) | :set_wedge(_, _)
 
 // Undo would erase another tab's work, so the history is forgotten when one saves.
-live saved = storage.slot("evening", example.party(), on.outside_change: forget_history())
+live saved = storage.slot("evening", example.evening(), on.outside_change: forget_history())
 
 var history = History<Evening>.new()
 var before_slide: Evening? = none
@@ -49,7 +49,7 @@ fn save_adjustment(step: Step) {
   proved require step.is_adjustment()
 
   // The example stands in while nothing has been saved.
-  claim never uses Evening.apply except [Evening.adjust, example.party]
+  claim never uses Evening.apply except [Evening.adjust, example.evening]
 
   @saved.change(it => it.adjust(step))
 }
@@ -86,7 +86,7 @@ pub fn end_slide() { remember(@before_slide.take() else return) }
 
 pub fn restore_example() {
   before = begin_step()
-  @saved.set(example.party())
+  @saved.set(example.evening())
   remember(before)
 }
 

@@ -1,7 +1,7 @@
 import test_tabs { BrowserTab, css, open_tab, role }
 import ./pointing { carry_uncle, click_and_pause }
 import ./reading { numerals, put_away_line, reasons, standings, totals }
-import ./staging { open_evening, small_party }
+import ./staging { open_evening, small_evening }
 import ./writing { add_trick, revise, tear_out }
 
 with test_tabs
@@ -97,7 +97,7 @@ test "a trick that's put away keeps its name, and a reload turns the switch off"
 }
 
 test "with no winner, or no tricks, nothing is put away" {
-  tab = open_evening(small_party([0, 3], [100, 200]))
+  tab = open_evening(small_evening([0, 3], [100, 200]))
   tab.click("Short list")
   expect totals(tab) == ["72", "57"] and put_away_line(tab) is none
   for name in ["The Miser’s Farewell", "The Wandering Olive"] { tear_out(tab, name) }

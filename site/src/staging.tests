@@ -15,15 +15,15 @@ pub const prophecy = 4
 pub const uncle_behind_sofa = Step.move_guest(6, Spot { bearing: 100, distance: 200 })
 
 pub fn example_after(steps: [Step]) -> Evening {
-  var planned = example.party()
+  var planned = example.evening()
   for step in steps { planned.apply(step) }
   planned
 }
 
 // The example's weights and some of its tricks, with Ann, Bob and Cy at these bearings.
-pub fn small_party(tricks: [Int], bearings: [Bearing]) -> Evening {
-  var planned = Evening(example.party().weights)
-  for at in tricks { planned.apply(:add_trick(example.party().tricks[at])) }
+pub fn small_evening(tricks: [Int], bearings: [Bearing]) -> Evening {
+  var planned = Evening(example.evening().weights)
+  for at in tricks { planned.apply(:add_trick(example.evening().tricks[at])) }
   for at, bearing in bearings {
     planned.apply(:invite(["Ann", "Bob", "Cy"][at], Spot { bearing, distance: 95 }))
   }
@@ -33,7 +33,7 @@ pub fn small_party(tricks: [Int], bearings: [Bearing]) -> Evening {
 
 // Every place in the book and the room is taken, and every trick is ruled out or a close call.
 pub fn full_house() -> Evening {
-  var planned = small_party([0, 1, 2, 3, 4], [])
+  var planned = small_evening([0, 1, 2, 3, 4], [])
   for (name, like, start) in [("Six", 3, 3), ("Seven", 0, 90), ("Eight", 4, 200)] {
     planned.apply(:add_trick(Trick {
       ..planned.tricks[like],

@@ -31,14 +31,14 @@ fn take_hold(tab: BrowserTab, pointer: Pointer, held: Held) -> (Text, BoundingBo
 }
 
 // Each thing but the columns that could move the page. The scripts in test/ try those.
-type Upset = warning_goes | other_tab_saves | wheel | page_down | focus_leaves
+type Disturbance = warning_goes | other_tab_saves | wheel | page_down | focus_leaves
 
 test "what's held stays still, whatever else happens, and the page is free once it's let go" {
   set_time_limit(120s)
   (pointer, width) = each((Pointer.finger, 320), (Pointer.mouse, 390))
-  (held, upset) = (each(Held.all), each(Upset.all))
+  (held, disturbance) = (each(Held.all), each(Disturbance.all))
   tab = open_phone(width, 900)
-  if upset == :warning_goes {
+  if disturbance == :warning_goes {
     tab.store(:local, "evening", "damaged")
     expect tab.count(role(:alert)) == 1
   }
@@ -46,7 +46,7 @@ test "what's held stays still, whatever else happens, and the page is free once 
   shown = tab.screen()
   (still, before) = take_hold(tab, pointer, held)
   expect tab.screen() != shown
-  match upset {
+  match disturbance {
     :warning_goes => {
       tab.press_in("Grandma", "left")
       expect tab.count(role(:alert)) == 0

@@ -1,7 +1,7 @@
 import test_tabs { BrowserTab, css, open_tab, role }
 import ./pointing { carry_uncle }
 import ./reading { reasons, saved_text, stance, standings, winner }
-import ./staging { edit_save, miser, open_evening, prophecy, small_party }
+import ./staging { edit_save, miser, open_evening, prophecy, small_evening }
 import ./writing { revise }
 
 with test_tabs
@@ -43,7 +43,7 @@ test "under 10° is a close call, which is repeated under the winner and alters 
 }
 
 test "a save with no facing faces the hearth, and the earlier of two equally near guests is named" {
-  tab = open_evening(small_party([miser], each([145, 60], [60, 145])))
+  tab = open_evening(small_evening([miser], each([145, 60], [60, 145])))
   edit_save(tab, `,"facing":0`, "")
   expect not saved_text(tab).contains("facing")
   tab.reload()
@@ -52,7 +52,7 @@ test "a save with no facing faces the hearth, and the earlier of two equally nea
 }
 
 test "with no guests, nothing is said of room" {
-  tab = open_evening(small_party([miser], []))
+  tab = open_evening(small_evening([miser], []))
   expect winner(tab) == "The Miser’s Farewell" and leeway(tab, 0).is_empty()
 }
 
@@ -70,7 +70,7 @@ test "a ruled-out trick is offered a turn, which comes true and is one step to u
 }
 
 test "if no turn leaves 10°, the one that leaves the most is offered, and then no other" {
-  tab = open_evening(small_party([miser], [30, 90, 154]))
+  tab = open_evening(small_evening([miser], [30, 90, 154]))
   expect leeway(tab, 0)[0] == "Turn 19° right, and you have 4° to spare."
   try_turn(tab, 0)
   expect leeway(tab, 0) == ["A close call: Bob is 4° from seeing it."]
@@ -80,7 +80,7 @@ test "if no turn leaves 10°, the one that leaves the most is offered, and then 
 }
 
 test "he turns right if either way would do, and not at all for a full circle or no wedge" {
-  tab = open_evening(small_party([prophecy], [180]))
+  tab = open_evening(small_evening([prophecy], [180]))
   expect winner(tab) == "Nothing, as yet"
   expect leeway(tab, 0)[0] == "Turn 20° right, and you have 10° to spare."
   revise(tab, "The Sealed Prophecy", "Width of the wedge", "360")
@@ -90,7 +90,7 @@ test "he turns right if either way would do, and not at all for a full circle or
 }
 
 test "a turn past the limit isn't offered, and only the winner's close call is repeated" {
-  tab = open_evening(small_party([0, 1, 2, 3, 4], [34, 90, 146]))
+  tab = open_evening(small_evening([0, 1, 2, 3, 4], [34, 90, 146]))
   expect winner(tab) == "The Wedded Rings" and tab.count(css(".verdict .close-call")) == 0
   expect leeway(tab, 0) == ["No turn would hide it."]
   expect leeway(tab, 3) == [
@@ -101,7 +101,7 @@ test "a turn past the limit isn't offered, and only the winner's close call is r
 }
 
 test "a turn may go from one limit to the other" {
-  var planned = small_party([miser], [20, 75, 130])
+  var planned = small_evening([miser], [20, 75, 130])
   planned.apply(:face(-60))
   tab = open_evening(planned)
   expect leeway(tab, 0)[0] == "Turn 120° right, and you have 5° to spare."
@@ -110,7 +110,7 @@ test "a turn may go from one limit to the other" {
 }
 
 test "a turn that was offered before a save that the tab slept through is offered afresh" {
-  tab = open_evening(small_party([miser], [100]))
+  tab = open_evening(small_evening([miser], [100]))
   edit_save(tab, `"bearing":100`, `"bearing":120`, is_heard: false)
   try_turn(tab, 0)
   expect stance(tab) == "Facing the hearth"

@@ -4,7 +4,7 @@ import ./evening { Evening }
 import ./pointing { click_and_pause }
 import ./reading { stance, standings, totals, winner }
 import ./scoring { Criterion, Rating, Ratings, Weights }
-import ./staging { example_after, open_evening, prophecy, small_party, uncle_behind_sofa }
+import ./staging { example_after, open_evening, prophecy, small_evening, uncle_behind_sofa }
 import ./tricks { Trick }
 import ./writing { revise }
 
@@ -143,14 +143,14 @@ test "the verdict's turn comes true, and outlasts a reload" {
 }
 
 test "the verdict offers a turn when nothing is safe" {
-  tab = open_evening(small_party([prophecy], [180]))
+  tab = open_evening(small_evening([prophecy], [180]))
   expect winner(tab) == "Nothing, as yet"
   expect rescue(tab)
     == "Turn 20° right, and The Sealed Prophecy is tonight’s trick, with 10° to spare."
 }
 
 test "the verdict passes over a better trick that no turn would hide" {
-  tab = open_evening(small_party([0, 1, 2, 3, 4], [34, 90, 146]))
+  tab = open_evening(small_evening([0, 1, 2, 3, 4], [34, 90, 146]))
   expect rescue(tab)
     == "Turn 41° right, and The Restless Queen is tonight’s trick, with 10° to spare."
 }

@@ -5,12 +5,13 @@ import ./placings
 import ./tricks { Trick }
 
 test "a reason names everyone who would see, even if the secret was left blank" {
-  var party = example.party()
-  expect reason(party.entries()[2]) == "Little Ivy would see the gap in the key ring."
-  party.apply(:move_guest(6, Spot { bearing: 230, distance: 90 }))
-  party.apply(:move_guest(7, Spot { bearing: 285, distance: 90 }))
-  party.apply(:revise_trick(party.tricks[2], Trick { ..party.tricks[2], secret: "" }))
-  expect reason(party.entries()[2]) == "Uncle Ray, Grandma and Little Ivy would see how it is done."
+  var planned = example.evening()
+  expect reason(planned.entries()[2]) == "Little Ivy would see the gap in the key ring."
+  planned.apply(:move_guest(6, Spot { bearing: 230, distance: 90 }))
+  planned.apply(:move_guest(7, Spot { bearing: 285, distance: 90 }))
+  planned.apply(:revise_trick(planned.tricks[2], Trick { ..planned.tricks[2], secret: "" }))
+  expect reason(planned.entries()[2])
+    == "Uncle Ray, Grandma and Little Ivy would see how it is done."
 }
 
 test "a wedge is described from the magician's own left and right" {
@@ -30,29 +31,29 @@ test "room and turns are what a plain model gives, word for word" (
   places: [Sixth; 5],
   facing: Facing,
 ) {
-  var party = example.party()
-  party.apply(:face(facing))
+  var planned = example.evening()
+  planned.apply(:face(facing))
   for at, place in places {
-    party.apply(:move_guest(party.guests[at].id, Spot { bearing: place * 6, distance: 90 }))
+    planned.apply(:move_guest(planned.guests[at].id, Spot { bearing: place * 6, distance: 90 }))
   }
 
   for spread in [1, 2, 6] {
     for at, (start, width) in wedges {
-      party.apply(:set_wedge(party.tricks[at].id, Wedge {
+      planned.apply(:set_wedge(planned.tricks[at].id, Wedge {
         start: start * 6,
         width: width * spread,
       }))
     }
 
-    placed = placings.of(party)
+    placed = placings.of(planned)
     var said = List<Text>()
     for placing in placed {
       if placing.clearance is some(clearance) { said.push(room_to_spare(clearance)) }
       if way_out(placing.remedy) is some(sentence) { said.push(sentence) }
     }
 
-    expect said == Model(party).leeway()
-    expect placings.rescue(placed).map(((at, turn)) => rescue(party.tricks[at].name, turn))
-      == Model(party).rescue()
+    expect said == Model(planned).leeway()
+    expect placings.rescue(placed).map(((at, turn)) => rescue(planned.tricks[at].name, turn))
+      == Model(planned).rescue()
   }
 }
