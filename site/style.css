@@ -88,9 +88,6 @@ h1, h2, h3, p, figure { margin: 0 }
   font-weight: 600;
 }
 
-/* Notices of earlier changes would cover the buttons of a trick's form. */
-body:has(.editor) .notices { display: none }
-
 input[type="range"] {
   width: 100%;
   margin: 0;

@@ -2,11 +2,10 @@ import icons { Icon }
 import extra/undo { History }
 import widgets/dialog
 import widgets/shortcuts
-import widgets/toasts
 import widgets/tooltips
 import ./advising
 import ./columns { Columns }
-import ./editor { Editor }
+import ./editor { Editor, Notices }
 import ./holding
 import ./party
 import ./room { Room }
@@ -90,7 +89,7 @@ view Page() {
     <Colophon/>
     <Editor/>
     <dialog.ConfirmDialog/>
-    <toasts.ToastList class="notices"/>
+    <Notices/>
     <tooltips.Tooltips/>
   </main>
 }

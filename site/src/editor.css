@@ -5,6 +5,8 @@
   background: var(--paper);
 }
 
+.notices.withheld { display: none }
+
 form {
   display: grid;
   grid-template-columns: repeat(auto-fit, minmax(min(20rem, 100%), 1fr));

@@ -32,6 +32,11 @@ pub view Editor() {
   if @opened is some(trick) { <TrickDialog key={trick.id} original={trick}/> }
 }
 
+// The page's notices are hidden while a form is open, since they would cover its buttons.
+pub view Notices() {
+  <toasts.ToastList class="notices" class.withheld={@opened is not none}/>
+}
+
 // A half-written entry isn't lost by accident. Escape and a reload ask first, and a stray click
 // outside doesn't close this kind of dialog.
 view TrickDialog(original: Trick) {

@@ -158,6 +158,18 @@ test "notices of tricks that were torn out don't cover the next form's Save" {
   expect totals(tab) == ["41", "57", "63"]
 }
 
+test "a notice is hidden for just as long as a form is open, even under its question" {
+  tab = open_tab("/")
+  notice = "The Restless Queen was torn out of the book. Undo brings it back."
+  tear_out(tab, "The Restless Queen")
+  begin_trick(tab, "The Shy Thimble")
+  expect not tab.is_visible(notice)
+  tab.press("escape")
+  expect tab.is_visible("Discard") and not tab.is_visible(notice)
+  click_and_pause(tab, "Discard")
+  expect tab.is_visible(notice)
+}
+
 test "saving a revision puts back a trick that another tab tore out meanwhile" {
   (first, second) = (open_tab("/"), open_tab("/"))
   click_and_pause(first, "Revise The Restless Queen")
