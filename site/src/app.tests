@@ -1,10 +1,29 @@
 import test_tabs { css, open_tab }
 import ./example
 import ./model { Action, Model }
-import ./pointing { click_and_pause }
+import ./pointing { carry_uncle, click_and_pause }
+import ./reading { reasons, standings, totals, winner }
 import ./writing { begin_trick }
 
 with test_tabs
+
+test "the example in README.md runs as shown" {
+  tab = open_tab("/")
+  expect winner(tab) == "The Miser’s Farewell" and totals(tab)[0] == "72"
+  expect tab.is_visible(
+    "Lower Reset time from 2 to 0, and The Restless Queen goes ahead, 64 to 62."
+  )
+
+  // He may be put behind either end of the sofa.
+  carry_uncle(tab, 275.0, each(-40.0, 90.0))
+  tab.pointer_up()
+  expect standings(tab)[0] == "Ruled out"
+  expect reasons(tab)[0] == "Uncle Ray would see the coin clipped behind your fingers."
+  expect winner(tab) == "The Restless Queen" and totals(tab)[1] == "70"
+
+  tab.click(css(".verdict .try-turn"))
+  expect winner(tab) == "The Miser’s Farewell"
+}
 
 type Actions = List<Action> where it.size <= 8
 
