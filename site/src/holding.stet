@@ -87,8 +87,7 @@ task watch_for_releases {
   window.on_pointerup(event => lift(event.pointer_id), capture: true)
   window.on_pointercancel(event => lift(event.pointer_id), capture: true)
 
-  // A menu can swallow a release. A pointer that then hovers, or presses afresh, has already let
-  // go.
+  // A menu can swallow a release. A pointer that then hovers, or presses afresh, has let go.
   window.on_pointermove(event => if is_hovering(event) { lose_release(event) }, capture: true)
   window.on_pointerdown(event => give_up_on(event), capture: true)
   await until @holds.is_empty()
