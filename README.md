@@ -57,8 +57,8 @@ A pen, a real touch screen, a browser that's killed and the look of each entry's
 ### Turning, and room to spare
 
 - You face a whole degree, at most 60° either side of the hearth. Every wedge turns with you, while the room and the guests stay put. Directions in words are from the way you face, and a newcomer is placed in front of you.
-- **Proved:** A trick has room to spare exactly when it's safe, has a wedge, and there's a guest. That room is the fewest degrees that any guest would have to walk to see it, and the earliest guest who's that near is named. Under 10° is a close call.
-- A close call alters no standing, and the winner's is repeated under the winner.
+- **Proved:** A trick has room to spare exactly when it's safe, has a wedge, and there's a guest. That room is the fewest degrees that any guest would have to walk to see it, and the guest who's picked is the earliest who's that near. Under 10° is a close call.
+- The trick's column names that guest. A close call alters no standing, and the winner's is repeated under the winner.
 - **Proved:** A turn is found exactly when one would hide a ruled-out trick or better a close call. It's the smallest that leaves at least 10°, or failing that the smallest that leaves the most, and is to the right on a tie. Once it's made, the trick is safe with just the room that was promised.
 - The trick's column offers that turn, and *Try that turn* makes it. The button does nothing during a drag, which may be called off. If the tab slept through another's save, it only brings the offer up to date.
 - **Proved:** "No turn would hide it." is said exactly when the trick is ruled out at every facing allowed.
